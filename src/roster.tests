@@ -1,0 +1,48 @@
+const header = "name,section,lowest,highest,available\n"
+
+fn refusal(text: Str) -> Text {
+  _ = parse(text) catch e { return "{e}" }
+  "accepted"
+}
+
+test "reads a spreadsheet's export" {
+  choir = parse(
+    "\u{feff}Section; Name ;Phone;Highest;Lowest;Available\r\n"
+      + "Soprano;\"Lee; Ann\";555;A5;C4;YES\r\n;;;;;\r\n ALTO  2 ;Bea;;D5 ; F#3;n\r\n"
+  )
+  shown = choir.singers.map(
+    singer => "{singer.name}/{singer.section.key}/{singer.lowest}/{singer.highest}/{singer.is_available}"
+  )
+  expect shown == ["Bea/alto 2/F#3/D5/false", "Lee; Ann/soprano/C4/A5/true"]
+}
+
+test "a range includes both of its ends, however they're spelled" {
+  choir = parse(header + "Ann,Soprano,C4,G#5,yes")
+  pitches = "B3 Cb4 B#3 C4 Ab5 A5".words().filter_map(parse_pitch)
+  expect pitches.map(each => choir.singers[0].reaches(each))
+    == [false, false, true, true, true, false]
+}
+
+test "nobody can be listed twice, even in another section" {
+  expect refusal(header + "Zoë Lee,Soprano,C4,A5,yes\nZOË  lee,Alto,G3,D5,yes")
+    == "line 3: ZOË  lee is listed twice; if these are two people, give them different names"
+}
+
+test "a bad row is refused, with its line" {
+  (row, message) = each(
+    ("Ann,Soprano,A5,C4,yes", "the lowest note, A5, is above the highest, C4"),
+    ("Ann,Soprano,C,A5,yes", `"C" isn't a pitch such as C4, F#5 or Bb2`),
+    ("Ann,Soprano,C4,A5,maybe", `"available" has to be yes or no, not "maybe"`),
+    ("Ann,Soprano,C4,A5,", `the "available" cell is empty`),
+    (" ,Soprano,C4,A5,yes", `the "name" cell is empty`),
+    ("\"Ann,Soprano,C4,A5,yes", "a quote isn't closed"),
+  )
+  expect refusal(header + row) == "line 2: {message}"
+}
+
+test "a roster needs its columns and a singer" {
+  expect refusal(header) == "the roster has no singers"
+  expect refusal("").starts_with(`there's no "name" column`)
+  expect refusal("name,section,lowest,highest\nAnn,Soprano,C4,A5")
+    .starts_with(`there's no "available" column`)
+}

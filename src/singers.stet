@@ -1,0 +1,29 @@
+// The people of a choir.
+import unicode
+import ./pitch { Pitch }
+
+// Two sections are the same if their keys are, so "Alto" in a score matches "alto" in a roster.
+pub type Section { pub readonly name: Text, pub readonly key: Text }
+
+pub fn Section.new(name: Str) -> Section { Section { name, key: name_key(name) } }
+
+// Ignores case and extra spaces.
+pub fn name_key(name: Str) -> Text { unicode.name_key(name).words().list().join(" ") }
+
+pub data Singer { name: Text, section: Section, lowest: Pitch, highest: Pitch, is_available: Bool }
+
+pub fn Singer.reaches(self, pitch: Pitch) -> Bool {
+  @lowest.height() <= pitch.height() <= @highest.height()
+}
+
+pub type Choir { pub readonly singers: List<Singer> }
+  // The search for a division places those with the lowest top notes first.
+  claim every later in 0..@singers.size, earlier in 0..later {
+    @singers[earlier].highest.height() <= @singers[later].highest.height()
+  }
+
+pub fn Choir.new(singers: [Singer]) -> Choir {
+  claim is_permutation(result.singers, singers)
+
+  Choir { singers: singers.sorted_by(singer => singer.highest.height()) }
+}
