@@ -1,0 +1,61 @@
+const parts = "part S: Soprano, treble\npart T: Tenor, treble8vb\n"
+
+// Lists each note's measure, part, sounding pitch, and beats from the start of the piece.
+fn notes_of(music: Str) -> List<Text> {
+  parse(parts + music).notes.map(note => {
+    span = "{beats_text(note.start)}..{beats_text(note.end)}"
+    "{note.measure} {note.part_name} {note.sounding()} {span}"
+  })
+}
+
+fn refusal(music: Str) -> Text {
+  _ = parse(parts + music) catch e { return "{e}" }
+  "accepted"
+}
+
+test "parts line up, and one that's left out of a measure rests" {
+  expect notes_of("measure 0\nS: G4\nmeasure 1\nS: C5 r D5\nT: E5:1.5 F#5:1.5")
+    == ["0 S G4 0..1", "1 S C5 1..2", "1 T E4 1..2+1/2", "1 T F#4 2+1/2..4", "1 S D5 3..4"]
+}
+
+test "a change of clef lasts into later measures, in its own part" {
+  expect notes_of("measure 1\nT: C4 clef=bass C4\nmeasure 2\nT: C4\nS: C4")
+    == ["1 T C3 0..1", "1 T C4 1..2", "2 T C4 2..3", "2 S C4 2..3"]
+}
+
+test "tied notes become one, even across a barline or a change of clef" {
+  expect notes_of("measure 1\nS: [E5~ C5] [E5~ B4]\nmeasure 2\nS: Fb5 E5")
+    == ["1 S E5 0..3", "1 S C5 0..1", "1 S B4 1..2", "2 S E5 3..4"]
+  expect notes_of("measure 1\nT: C5~ clef=bass C4") == ["1 T C4 0..2"]
+}
+
+test "comments, blank lines and a byte-order mark are skipped" {
+  piece = parse("\u{feff}title Ave: 2 // a motet\r\n\r\n{parts}measure 1\n  S: C#5? // high")
+  expect piece.title == "Ave: 2" and piece.notes.size == 1 and piece.notes[0].is_optional
+}
+
+test "a tie has to lead straight to the same pitch" {
+  after = each("", " D5", " r C5", "\nmeasure 2\nT: C5\nmeasure 3\nS: C5")
+  expect refusal("measure 1\nS: C5~{after}")
+    == "line 4: the tied C5 isn't followed by the same pitch"
+}
+
+test "a mistake is refused, with its line" {
+  expect refusal("measure 1\nS: r") == "the score has no notes"
+  expect refusal("S: C5") == `line 3: music has to follow a line such as "measure 1"`
+  expect refusal("C5 D5") == `line 3: expected title, part, measure, or music such as "S: C5 D5"`
+  expect refusal("part S: Alto, treble") == "line 3: there's already a part called S"
+  expect refusal("part A: Alto").starts_with("line 3: expected a name, a section and a clef")
+  expect refusal("measure one") == `line 3: "one" isn't a measure's number`
+  expect refusal("measure 1\nmeasure 2") == "line 4: measure 1 needs a note or a rest"
+  expect refusal("measure 1\nS:") == "line 4: S needs a note or a rest"
+  expect refusal("measure 1\nA: C5") == "line 4: there's no part called A"
+  expect refusal("measure 1\nS: C5\nS: C5") == "line 5: measure 1 has S twice"
+  expect refusal("measure 2\nS: C5\nmeasure 2") == "line 5: measure 2 can't follow measure 2"
+  expect refusal("measure 1\nS: C5:4\nT: C5:3")
+    == "line 5: the beats of T in measure 1 add up to 3, but the part above has 4"
+  expect refusal("measure 1\nS: C5?~ C5")
+    == "line 4: the tied C5 has to be optional at both ends, or at neither"
+  expect refusal("measure 1\nS: C5:20000000000 C5:20000000000")
+    == "line 4: the piece has too many beats to count"
+}
