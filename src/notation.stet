@@ -152,7 +152,7 @@ fn Part.note(self, head: Notehead, place: Place) -> Note {
 }
 
 fn continues(held: Note, next: Note) -> Bool {
-  held.end == next.start and held.sounding().height() == next.sounding().height()
+  held.end == next.start and held.height() == next.height()
 }
 
 fn Tie.left_hanging(self, notes: [Note]) -> Mistake {

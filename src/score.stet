@@ -16,6 +16,7 @@ pub data Note {
 }
 
 pub fn Note.sounding(self) -> Pitch { @clef.sounding(@written) }
+pub fn Note.height(self) -> Int { @sounding().height() }
 
 pub type Score { pub readonly title: Text?, pub readonly notes: List<Note> }
   claim every later in 0..@notes.size, earlier in 0..later {

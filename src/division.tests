@@ -1,0 +1,27 @@
+import ./notation
+import ./roster
+import ./samples { soprano_lines, sopranos }
+
+test "only an available singer of the section counts, and by the pitch that sounds" {
+  note = notation.parse("part T: Tenor, treble8vb\nmeasure 1\nT: G5").notes[0]
+  choir = roster.parse("""
+    name,section,lowest,highest,available
+    Sounding,tenor,C3,G4,yes
+    Written,Tenor,A4,A5,yes
+    Away,Tenor,C3,A4,no
+    Alto,Alto,F3,D5,yes
+    """)
+  expect choir.singers.filter(each => can_sing(each, note)).map(each => each.name) == ["Sounding"]
+}
+
+test "a singer with a wide range is kept for the note that needs her" {
+  notes = soprano_lines("[E5 C4 A5]").notes
+  choir = sopranos("Ann,C4,F5 Bea,C4,A5 Cat,E4,A5")
+  expect divide(choir, notes, [0, 1, 2], [1, 1, 1]) is some([some(1), some(0), some(2)])
+  expect divide(choir, notes, [0, 1], [1, 2, 9]) is some([some(1), some(1), some(0)])
+}
+
+test "nobody is counted twice" {
+  notes = soprano_lines("[C5 E5]").notes
+  expect divide(sopranos("Ann,C4,A5 Bea,C4,A5 Cat,C4,A5"), notes, [0, 1], [2, 2]) is none
+}
