@@ -1,8 +1,9 @@
 // Short ways for tests to write a choir and a score.
 import ./notation
+import ./pitch { Letter, Octave, Pitch }
 import ./roster
-import ./score { Score }
-import ./singers { Choir }
+import ./score { Note, Score }
+import ./singers { Choir, Section, Singer }
 
 // Makes available sopranos from text such as "Ann,C4,A5 Bea,C4,F5".
 pub fn sopranos(ranges: Str) -> Choir {
@@ -18,4 +19,39 @@ pub fn soprano_lines(lines: Str) -> Score {
   }
 
   notation.parse(text)
+}
+
+// Generated music has few pitches and beats, so that its notes often compete for singers.
+pub type Step = Int where 0 <= it <= 3
+pub data SmallSinger { one_end: Step, other_end: Step }
+pub data SmallNote { step: Step, start: Step, extra_length: Step, is_optional: Bool }
+pub type SmallChoir = List<SmallSinger> where it.size <= 4
+pub type SmallScore = List<SmallNote> where it.size <= 6
+
+fn small_pitch(step: Step, octave: Octave) -> Pitch {
+  Pitch { letter: Letter.all[step], accidental: :natural, octave }
+}
+
+pub fn small_choir(ranges: SmallChoir) -> Choir {
+  Choir(List.filled_by(ranges.size, index => Singer {
+    name: "Tenor {index}",
+    section: Section("Tenor"),
+    lowest: small_pitch(min(ranges[index].one_end, ranges[index].other_end), 3),
+    highest: small_pitch(max(ranges[index].one_end, ranges[index].other_end), 3),
+    is_available: true,
+  }))
+}
+
+pub fn small_score(notes: SmallScore) -> Score {
+  Score(none, notes.map(note => Note {
+    part_name: "T",
+    section: Section("Tenor"),
+    written: small_pitch(note.step, 4),
+    clef: :treble8vb,
+    is_optional: note.is_optional,
+    measure: 1,
+    offset: note.start,
+    start: note.start,
+    end: note.start + note.extra_length + 1,
+  }))
 }

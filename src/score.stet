@@ -13,18 +13,43 @@ pub data Note {
   offset: Size,  // ticks from the start of the measure
   start: Size,   // ticks from the start of the piece
   end: Size,
-}
+} where start < end
 
 pub fn Note.sounding(self) -> Pitch { @clef.sounding(@written) }
 pub fn Note.height(self) -> Int { @sounding().height() }
+pub fn Note.sounds_at(self, tick: Size) -> Bool { @start <= tick < @end }
 
-pub type Score { pub readonly title: Text?, pub readonly notes: List<Note> }
+// The notes are in the order that they start. With the length of the longest, that narrows the
+// search for those that sound at a given time.
+pub type Score { pub readonly title: Text?, pub readonly notes: List<Note>, longest: Size }
   claim every later in 0..@notes.size, earlier in 0..later {
     @notes[earlier].start <= @notes[later].start
   }
+  claim every note in @notes { note.end - note.start <= @longest }
 
 pub fn Score.new(take title: Text?, notes: [Note]) -> Score {
   claim is_permutation(result.notes, notes)
 
-  Score { title, notes: notes.sorted_by(note => note.start) }
+  var longest: Size = 0
+  for note in notes { longest = max(longest, note.end - note.start) }
+  Score { title, notes: notes.sorted_by(note => note.start), longest }
+}
+
+// Returns the indexes of the notes that sound at some tick from `first` through `last`.
+fn Score.sounding_during(self, first: Size, last: Size) -> List<Size> {
+  from = @notes.partition_point(note => note.start <= first - @longest)
+  to = @notes.partition_point(note => note.start <= last)
+  var found = List<Size>()
+  for index in from..to {
+    if @notes[index].end > first { found.push(index) }
+  }
+
+  found
+}
+
+pub fn Score.chord_at(self, tick: Size) -> List<Size> { @sounding_during(tick, tick) }
+
+// This includes the note itself.
+pub fn Score.overlapping(self, note: Note) -> List<Size> {
+  @sounding_during(note.start, note.end - 1)
 }

@@ -1,0 +1,69 @@
+// Works out how many voices each note of a piece can have.
+import ./division { divide }
+import ./score { Score }
+import ./singers { Choir }
+
+pub type Minimum = Int where it >= 1
+
+// Returns, for each note of the piece, the voices that it has for its whole length, up to
+// `minimum`.
+pub fn count_voices(piece: Score, choir: Choir, minimum: Minimum) -> List<Size> {
+  var voices = List.filled(piece.notes.size, Size(0))
+  share_out(edit voices, piece, choir, minimum, is_optional: false)
+  share_out(edit voices, piece, choir, minimum, is_optional: true)
+  voices
+}
+
+// Gives voices to the required notes or to the optional ones.
+fn share_out(
+  edit voices: List<Size>,
+  piece: Score,
+  choir: Choir,
+  minimum: Minimum,
+  is_optional: Bool,
+) {
+  // At first a note gets all of its voices or none, so that one which can't be covered doesn't take
+  // singers from one which can.
+  if minimum <= choir.singers.size {
+    for index, note in piece.notes {
+      if note.is_optional == is_optional {
+        _ = try_raise(edit voices, piece, choir, index, minimum)
+      }
+    }
+  }
+
+  for index, note in piece.notes {
+    if note.is_optional != is_optional { continue }
+    while voices[index] < minimum {
+      if not try_raise(edit voices, piece, choir, index, voices[index] + 1) { break }
+    }
+  }
+}
+
+// Gives a note `count` voices, unless that would take one from another note.
+fn try_raise(
+  edit voices: List<Size>,
+  piece: Score,
+  choir: Choir,
+  index: Size,
+  count: Size,
+) -> Bool {
+  before = replace(edit voices[index], count)
+  if can_divide_throughout(piece, choir, voices, index) { return true }
+  voices[index] = before
+  false
+}
+
+// A chord only gets harder when a note starts, so those are the only moments to try.
+fn can_divide_throughout(piece: Score, choir: Choir, voices: [Size], index: Size) -> Bool {
+  note = piece.notes[index]
+  var tried: Size? = none
+  for other in piece.overlapping(note) {
+    tick = max(note.start, piece.notes[other].start)
+    if tried == tick { continue }
+    if divide(choir, piece.notes, piece.chord_at(tick), voices) is none { return false }
+    tried = tick
+  }
+
+  true
+}

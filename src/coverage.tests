@@ -1,0 +1,90 @@
+import ./samples { SmallChoir, SmallNote, SmallScore, SmallSinger }
+import ./samples { small_choir, small_score, soprano_lines, sopranos }
+
+fn counted(lines: Str, ranges: Str, minimum: Minimum) -> List<Size> {
+  count_voices(soprano_lines(lines), sopranos(ranges), minimum)
+}
+
+test "a held note keeps its singer until it ends, and no longer" {
+  expect counted("E5:2 r | r C5 C5", "Ann,C4,A5", 1) == [1, 0, 1]
+  expect counted("E5:1/3 E5:1/3 E5:1/3 r | r C5", "Ann,C4,A5", 1) == [1, 1, 1, 1]
+}
+
+test "two parts in unison each need their own singers" {
+  expect counted("C5 | C5", "Ann,C4,A5", 1) == [1, 0]
+}
+
+test "a note that can't be covered doesn't spoil one that can" {
+  expect counted("[A5 C5]", "Ann,C4,A5 Bea,C4,F5", 2) == [0, 2]
+}
+
+test "an optional note gives way to a required one that starts later or is short anyway" {
+  expect counted("E5?:2 | r C5", "Ann,C4,A5", 1) == [0, 1]
+  expect counted("[C5? A5]", "Ann,C4,A5 Bea,C4,F5", 2) == [1, 1]
+}
+
+test "the required notes are rearranged to cover an optional one" {
+  expect counted("[E5 C4?]", "Ann,C4,F5 Bea,E4,A5", 1) == [1, 1]
+}
+
+test "a minimum can be far more than the choir" {
+  expect counted("C5", "Ann,C4,A5 Bea,C4,F5", Int.max_value()) == [2]
+}
+
+// The model tries every way to put the singers on the notes that sound at one beat.
+fn model_divides(
+  people: [SmallSinger],
+  notes: [SmallNote],
+  edit lacking: List<Int>,
+  beat: Int,
+) -> Bool {
+  var is_complete = true
+  for index, note in notes {
+    if lacking[index] > 0 and note.start <= beat <= note.start + note.extra_length {
+      is_complete = false
+      singer = people.first() else return false
+      if (note.step - singer.one_end) * (note.step - singer.other_end) > 0 { continue }
+      lacking[index] -= 1
+      works = model_divides(people[1..], notes, edit lacking, beat)
+      lacking[index] += 1
+      if works { return true }
+    }
+  }
+
+  is_complete or model_divides(people[1..], notes, edit lacking, beat)
+}
+
+fn model_can_sing(people: [SmallSinger], notes: [SmallNote], wanted: fn(Int) -> Int) -> Bool {
+  var lacking = List.filled_by(notes.size, index => wanted(index))
+  for beat in 0..7 {
+    if not model_divides(people, notes, edit lacking, beat) { return false }
+  }
+
+  true
+}
+
+type SmallMinimum = Int where 1 <= it <= 3
+
+test "agrees with trying every division" (
+  people: SmallChoir,
+  drawn: SmallScore,
+  minimum: SmallMinimum,
+) {
+  notes = drawn.sorted_by(note => note.start)
+  choir = small_choir(people)
+  voices = count_voices(small_score(notes), choir, minimum)
+  expect model_can_sing(people, notes, index => voices[index])
+
+  var required = List<Size>()
+  for index, note in notes {
+    if not note.is_optional { required.push(voices[index]) }
+    if voices[index] < minimum {
+      expect not model_can_sing(people, notes, other => voices[other] + Int(other == index))
+    }
+  }
+
+  expect required.all(count => count == minimum)
+    == model_can_sing(people, notes, index => if notes[index].is_optional { 0 } else { minimum })
+  expect required
+    == count_voices(small_score(notes.filter(note => not note.is_optional)), choir, minimum)
+}
