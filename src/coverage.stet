@@ -5,9 +5,31 @@ import ./singers { Choir }
 
 pub type Minimum = Int where it >= 1
 
+// `voices` has a count for each note of the piece. The other two list the indexes of the notes
+// whose counts are below the minimum.
+pub data Coverage {
+  minimum: Minimum,
+  voices: List<Size>,
+  short_required: List<Size>,
+  short_optional: List<Size>,
+}
+
+pub fn Coverage.passes(self) -> Bool { @short_required.is_empty() }
+
+pub fn assess(piece: Score, choir: Choir, minimum: Minimum) -> Coverage {
+  voices = count_voices(piece, choir, minimum)
+  var short_required = List<Size>(), short_optional = List<Size>()
+  for index, note in piece.notes {
+    if voices[index] >= minimum { continue }
+    if note.is_optional { short_optional.push(index) } else { short_required.push(index) }
+  }
+
+  Coverage { minimum, voices, short_required, short_optional }
+}
+
 // Returns, for each note of the piece, the voices that it has for its whole length, up to
 // `minimum`.
-pub fn count_voices(piece: Score, choir: Choir, minimum: Minimum) -> List<Size> {
+fn count_voices(piece: Score, choir: Choir, minimum: Minimum) -> List<Size> {
   var voices = List.filled(piece.notes.size, Size(0))
   share_out(edit voices, piece, choir, minimum, is_optional: false)
   share_out(edit voices, piece, choir, minimum, is_optional: true)

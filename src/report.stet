@@ -1,0 +1,122 @@
+// Words a piece's coverage for the director.
+import printf
+import unicode
+import ./beats { beats_text, ticks_per_beat }
+import ./coverage { Coverage }
+import ./division { can_sing }
+import ./score { Note, Score }
+import ./singers { Choir, Section, Singer }
+
+pub data Report { piece: Score, choir: Choir, coverage: Coverage }
+
+pub fn Report.render(self) -> Text {
+  blocks = [
+    @heading(),
+    @by_measure(
+      "Required notes that lack voices",
+      @coverage.short_required,
+      index => @shortage(index),
+    ),
+    @by_measure(
+      "Optional notes that lack voices",
+      @coverage.short_optional,
+      index => @shortage(index),
+    ),
+    @verdict(),
+  ]
+  blocks.filter(block => not block.is_empty()).join("\n")
+}
+
+fn Report.heading(self) -> Text {
+  var lines = List<Text>()
+  if @piece.title is some(title) { lines.push(title) }
+  lines.push("Each note needs {@coverage.minimum.with_noun("voice")}.")
+
+  // A section that's in only one of the files may be misspelled, so those are pointed out.
+  var listed = Set<Text>()
+  for note in @piece.notes {
+    if listed.add(note.section.key) { lines.push(@attendance(note.section)) }
+  }
+
+  for singer in @choir.singers {
+    if listed.add(singer.section.key) {
+      lines.push("{@attendance(singer.section)}, but the score has no notes for this section")
+    }
+  }
+
+  lines.map(line => printf.replace_control_chars(line) + "\n").join("")
+}
+
+fn Report.attendance(self, section: Section) -> Text {
+  members = @choir.singers.filter(singer => singer.section.key == section.key)
+  if members.is_empty() {
+    return "  {section.name}: the roster has nobody in this section"
+  }
+
+  "  {section.name}: {members.count(singer => singer.is_available)} of {members.size} available"
+}
+
+// Lists some notes in a table, with `details` after each. It's empty if there are none.
+fn Report.by_measure(self, title: Str, indexes: [Size], details: fn(Size) -> List<Text>) -> Text {
+  if indexes.is_empty() { return "" }
+  var rows = List<List<Text>>(), measure: Size? = none
+  for index in indexes {
+    note = @piece.notes[index]
+    cells: List<Text> = [
+      if measure == note.measure { "" } else { "  Measure {note.measure}" },
+      "beat {beats_text(ticks_per_beat + note.offset)}",
+      note.part_name,
+      pitch_text(note),
+    ]
+    rows.push(cells + details(index))
+    measure = note.measure
+  }
+
+  "{title}:\n{unicode.format_table(rows, [])}"
+}
+
+fn pitch_text(note: Note) -> Text {
+  sounding = note.sounding()
+  if sounding == note.written { "{sounding}" } else { "{sounding} (written {note.written})" }
+}
+
+fn Report.shortage(self, index: Size) -> List<Text> {
+  note = @piece.notes[index]
+  voices = @coverage.voices[index]
+  in_range = @choir.singers.filter(singer => can_sing(singer, note))
+  var reason = "{in_range.size} in range"
+  if in_range.size > voices {
+    reason += ", shared with {@rivals(index, in_range).join(", ")}"
+  }
+
+  absent = @choir.singers.filter(
+    singer => not singer.is_available and can_sing(Singer { ..singer, is_available: true }, note)
+  )
+  if not absent.is_empty() { reason += "; unavailable: {names(absent)}" }
+
+  ["{voices} of {@coverage.minimum}", reason]
+}
+
+// Names the other notes that have a call on these singers while a note sounds.
+fn Report.rivals(self, index: Size, in_range: [Singer]) -> List<Text> {
+  note = @piece.notes[index]
+  var found = List<Text>()
+  for other in @piece.overlapping(note) {
+    rival = @piece.notes[other]
+    gives_way = @coverage.voices[other] == 0 or (rival.is_optional and not note.is_optional)
+    if other != index and not gives_way and in_range.any(singer => can_sing(singer, rival)) {
+      found.push_unique("{rival.part_name} {rival.sounding()}")
+    }
+  }
+
+  found
+}
+
+fn names(singers: [Singer]) -> Text { singers.map(singer => singer.name).sorted().join(", ") }
+
+fn Report.verdict(self) -> Text {
+  if @coverage.passes() { return "PASS: every required note has enough voices.\n" }
+  short = @coverage.short_required
+  measures = Set.of(short.map(index => @piece.notes[index].measure))
+  "FAIL: too few voices for {short.size.with_noun("required note")} in {measures.size.with_noun("measure")}.\n"
+}
