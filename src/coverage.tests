@@ -1,4 +1,4 @@
-import ./samples { SmallChoir, SmallNote, SmallScore, SmallSinger }
+import ./samples { SmallChoir, SmallMinimum, SmallNote, SmallScore, SmallSinger }
 import ./samples { small_choir, small_score, soprano_lines, sopranos }
 
 fn counted(lines: Str, ranges: Str, minimum: Minimum) -> List<Size> {
@@ -62,8 +62,6 @@ fn model_can_sing(people: [SmallSinger], notes: [SmallNote], wanted: fn(Int) -> 
 
   true
 }
-
-type SmallMinimum = Int where 1 <= it <= 3
 
 test "agrees with trying every division" (
   people: SmallChoir,

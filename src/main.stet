@@ -14,6 +14,7 @@ data Options {
   score: cli.File,       // the piece, in the notation that README.md describes
   roster: cli.File,      // a CSV file with the columns name, section, lowest, highest and available
   minimum: Minimum = 1,  // the number of voices that each note needs
+  assign: Bool,          // also suggest who sings each note
 }
 
 Options is cli.Cli {
@@ -32,7 +33,7 @@ fn run(options: Options) -> Bool {
   piece = load(options.score, notation.parse)
   choir = load(options.roster, roster.parse)
   findings = Report { coverage: coverage.assess(piece, choir, options.minimum), piece, choir }
-  io.with_stdout(print => print(findings.render())) catch e {
+  io.with_stdout(print => print(findings.render(options.assign))) catch e {
     fail Unchecked { message: "the report is incomplete: {e}" }
   }
 

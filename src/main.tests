@@ -94,3 +94,27 @@ test "a reader that goes away ends the tool with 141" with scenarios {
     expect process.wait_for_exit(1m) == 141
   })
 }
+
+test "a trade during a held note gets a caution, and shows in the suggestions" with scenarios {
+  with_tool(() => {
+    write_file("held", "part S: Soprano, treble\nmeasure 1\nS: [E5~ A5] [E5 C4]")
+    write_file(
+      "duo",
+      "name,section,lowest,highest,available\nAnn,Soprano,D4,A5,y\nBea,Soprano,C4,F5,y",
+    )
+    ran = run_command("held duo --assign")
+    expect ran.exit_code == 0 and ran.stdout.ends_with("""
+      Suggested singers:
+        Measure 1  beat 1  S  E5  nobody (1 left open)
+                   beat 1  S  A5  Ann
+                   beat 2  S  C4  Bea
+
+      Covered, but singers may have to trade places during a held note:
+        Measure 1  beat 1  S  E5  found 0 of 1 without a trade
+
+      PASS: every required note has enough voices.
+
+      """)
+    expect run_command("held duo").stdout.contains("found 0 of 1 without a trade")
+  })
+}

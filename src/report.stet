@@ -1,6 +1,7 @@
 // Words a piece's coverage for the director.
 import printf
 import unicode
+import ./assignments
 import ./beats { beats_text, ticks_per_beat }
 import ./coverage { Coverage }
 import ./division { can_sing }
@@ -9,19 +10,14 @@ import ./singers { Choir, Section, Singer }
 
 pub data Report { piece: Score, choir: Choir, coverage: Coverage }
 
-pub fn Report.render(self) -> Text {
+pub fn Report.render(self, with_assignments: Bool) -> Text {
+  assigned = assignments.suggest(@piece, @choir, @coverage)
   blocks = [
     @heading(),
-    @by_measure(
-      "Required notes that lack voices",
-      @coverage.short_required,
-      index => @shortage(index),
-    ),
-    @by_measure(
-      "Optional notes that lack voices",
-      @coverage.short_optional,
-      index => @shortage(index),
-    ),
+    if with_assignments { @suggestions(assigned) } else { "" },
+    @shortages("Required", @coverage.short_required),
+    @shortages("Optional", @coverage.short_optional),
+    @cautions(assigned),
     @verdict(),
   ]
   blocks.filter(block => not block.is_empty()).join("\n")
@@ -80,6 +76,10 @@ fn pitch_text(note: Note) -> Text {
   if sounding == note.written { "{sounding}" } else { "{sounding} (written {note.written})" }
 }
 
+fn Report.shortages(self, kind: Str, indexes: [Size]) -> Text {
+  @by_measure("{kind} notes that lack voices", indexes, index => @shortage(index))
+}
+
 fn Report.shortage(self, index: Size) -> List<Text> {
   note = @piece.notes[index]
   voices = @coverage.voices[index]
@@ -110,6 +110,27 @@ fn Report.rivals(self, index: Size, in_range: [Singer]) -> List<Text> {
   }
 
   found
+}
+
+fn Report.suggestions(self, assigned: [List<Size>]) -> Text {
+  @by_measure("Suggested singers", @piece.indexes(), index => {
+    chosen = assigned[index].map(number => @choir.singers[number])
+    var text = if chosen.is_empty() { "nobody" } else { names(chosen) }
+    unplaced = @coverage.voices[index] - chosen.size
+    if unplaced > 0 { text += " ({unplaced} left open)" }
+
+    [text]
+  })
+}
+
+fn Report.cautions(self, assigned: [List<Size>]) -> Text {
+  minimum = @coverage.minimum
+  doubtful =
+    @piece.indexes().filter(index => assigned[index].size < minimum <= @coverage.voices[index])
+  title = "Covered, but singers may have to trade places during a held note"
+  @by_measure(title, doubtful, index => [
+    "found {assigned[index].size} of {minimum} without a trade",
+  ])
 }
 
 fn names(singers: [Singer]) -> Text { singers.map(singer => singer.name).sorted().join(", ") }

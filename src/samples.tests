@@ -27,6 +27,7 @@ pub data SmallSinger { one_end: Step, other_end: Step }
 pub data SmallNote { step: Step, start: Step, extra_length: Step, is_optional: Bool }
 pub type SmallChoir = List<SmallSinger> where it.size <= 4
 pub type SmallScore = List<SmallNote> where it.size <= 6
+pub type SmallMinimum = Int where 1 <= it <= 3
 
 fn small_pitch(step: Step, octave: Octave) -> Pitch {
   Pitch { letter: Letter.all[step], accidental: :natural, octave }

@@ -35,6 +35,8 @@ pub fn Score.new(take title: Text?, notes: [Note]) -> Score {
   Score { title, notes: notes.sorted_by(note => note.start), longest }
 }
 
+pub fn Score.indexes(self) -> List<Size> { List.filled_by(@notes.size, index => Size(index)) }
+
 // Returns the indexes of the notes that sound at some tick from `first` through `last`.
 fn Score.sounding_during(self, first: Size, last: Size) -> List<Size> {
   from = @notes.partition_point(note => note.start <= first - @longest)

@@ -1,0 +1,136 @@
+// Suggests who sings each note, such that everyone stays on a note until it ends.
+//
+// Where notes overlap unevenly that's a hard scheduling problem, and this search can miss an
+// answer. So it never decides whether a piece passes.
+import random
+import ./coverage { Coverage }
+import ./division { can_sing }
+import ./score { Note, Score }
+import ./singers { Choir }
+
+// A passage with no answer costs this many rounds. More would miss fewer answers.
+const max_rounds = 1000
+
+// Returns the indexes of each note's singers, who are at most as many as its voices.
+pub fn suggest(piece: Score, choir: Choir, counts: Coverage) -> List<List<Size>> {
+  var assigned = piece.notes.map(_ => List<Size>())
+  for passage in passages(piece) {
+    notes = passage.map(index => piece.notes[index])
+    voices = passage.map(index => counts.voices[index])
+    for path in choose_paths(choir, notes, voices, counts.minimum) {
+      for position in path.sung { assigned[passage[position]].push(path.singer) }
+    }
+  }
+
+  assigned
+}
+
+// Splits each section's notes wherever none is being held, since its singers can regroup there.
+fn passages(piece: Score) -> List<List<Size>> {
+  var found = List<List<Size>>()
+  for _, indexes in piece.indexes().group_by(index => piece.notes[index].section.key) {
+    var held_until = 0
+    for index in indexes {
+      if piece.notes[index].start >= held_until { found.push([]) }
+      found[found.size - 1].push(index)
+      held_until = max(held_until, piece.notes[index].end)
+    }
+  }
+
+  found
+}
+
+// One singer's way through a passage. Notes go by their positions in the passage from here on.
+type Path { singer: Size, can_sing: List<Bool>, sung: List<Size> = [] }
+
+type Demand {
+  next: Size,  // the first note that starts once this one has ended
+  lacking: Size = 0,
+  urgency: Int = 1,
+}
+
+type Search { paths: List<Path>, demands: List<Demand> }
+type Priority = covered | short | optional
+
+fn priority(note: Note, voices: Size, minimum: Int) -> Priority {
+  if note.is_optional { :optional } else if voices < minimum { :short } else { :covered }
+}
+
+// Notes get singers only once all those of a higher priority have theirs.
+fn choose_paths(choir: Choir, notes: [Note], voices: [Size], minimum: Int) -> List<Path> {
+  var search = Search(choir, notes), settled = List<Size>()
+  for level in Priority.all {
+    var added = List<Size>()
+    for position, note in notes {
+      if priority(note, voices[position], minimum) != level { continue }
+      search.demands[position].lacking = voices[position]
+      added.push(position)
+    }
+
+    search = improved(search, settled)
+    if search.lacking() > 0 { break }
+    settled += added
+  }
+
+  search.paths
+}
+
+fn Search.new(choir: Choir, notes: [Note]) -> Search {
+  var paths = List<Path>()
+  for index, singer in choir.singers {
+    if notes.any(note => can_sing(singer, note)) {
+      paths.push(Path { singer: index, can_sing: notes.map(note => can_sing(singer, note)) })
+    }
+  }
+
+  demands = notes.map(note => Demand { next: notes.partition_point(each => each.start < note.end) })
+  Search { paths, demands }
+}
+
+fn Search.lacking(self) -> Int { @demands.sum(demand => demand.lacking) }
+
+// In each round, every singer takes the most urgent path that the others leave her. A note that's
+// still lacking grows more urgent, until it draws someone away from one that others can fill.
+// Returns the best state that it saw in which the `settled` notes lack nobody.
+fn improved(take search: Search, settled: [Size]) -> Search {
+  var best = copy search, rng = random.new(1)
+  for _ in 0..max_rounds {
+    if best.lacking() == 0 { break }
+    for edit path in search.paths { path.choose_again(edit search.demands) }
+    keeps_settled = settled.all(position => search.demands[position].lacking == 0)
+    if keeps_settled and search.lacking() < best.lacking() { best = search }
+    for edit demand in search.demands {
+      if demand.lacking > 0 { demand.urgency += 1 }
+    }
+
+    // In a fixed order, the same few singers can chase each other forever.
+    rng.shuffle(edit search.paths)
+  }
+
+  best
+}
+
+// Takes the notes of the greatest total urgency that don't overlap (weighted interval scheduling).
+fn Path.choose_again(edit self, edit demands: List<Demand>) {
+  for position in @sung { demands[position].lacking += 1 }
+  @sung.clear()
+
+  var best_from = List.filled(demands.size + 1, 0)
+  for position, demand in reverse demands {
+    best_from[position] = best_from[position + 1]
+    if @can_sing[position] and demand.lacking > 0 {
+      best_from[position] = max(best_from[position], demand.urgency + best_from[demand.next])
+    }
+  }
+
+  var at = 0
+  while at < demands.size {
+    if best_from[at] == best_from[at + 1] {
+      at += 1
+    } else {
+      @sung.push(at)
+      demands[at].lacking -= 1
+      at = demands[at].next
+    }
+  }
+}

@@ -1,0 +1,57 @@
+import ./coverage { Minimum, assess }
+import ./samples { SmallChoir, SmallMinimum, SmallNote, SmallScore }
+import ./samples { small_choir, small_score, soprano_lines, sopranos }
+
+fn suggested(lines: Str, ranges: Str, minimum: Minimum = 1) -> List<Text> {
+  piece = soprano_lines(lines)
+  choir = sopranos(ranges)
+  suggest(piece, choir, assess(piece, choir, minimum))
+    .map(numbers => numbers.map(number => choir.singers[number].name).join(" "))
+}
+
+test "an earlier choice is revised to free a singer from a held note" {
+  expect suggested("E5:2 | C5 C4", "Ann,C4,A5 Bea,D4,F5") == ["Bea", "Ann", "Ann"]
+}
+
+test "a held note is left open if nobody can stay on it" {
+  expect suggested("E5:2 | A5 C4", "Ann,D4,A5 Bea,C4,F5") == ["", "Ann", "Bea"]
+}
+
+test "a suggestion can be sung" (people: SmallChoir, notes: SmallScore, minimum: SmallMinimum) {
+  piece = small_score(notes)
+  choir = small_choir(people)
+  counts = assess(piece, choir, minimum)
+  assigned = suggest(piece, choir, counts)
+  var busy = Set<(Int, Int)>()
+  for index, note in piece.notes {
+    expect assigned[index].size <= counts.voices[index]
+    for singer in assigned[index] {
+      expect can_sing(choir.singers[singer], note)
+      for tick in note.start..note.end { expect busy.add((singer, tick)) }
+    }
+  }
+}
+
+test "chords in one rhythm get all of their voices" (
+  people: SmallChoir,
+  notes: SmallScore,
+  minimum: SmallMinimum,
+) {
+  piece =
+    small_score(notes.map(note => SmallNote { ..note, start: note.start % 2, extra_length: 0 }))
+  choir = small_choir(people)
+  counts = assess(piece, choir, minimum)
+  for index, numbers in suggest(piece, choir, counts) {
+    expect numbers.size == counts.voices[index]
+  }
+}
+
+test "an optional note gets nobody at a required note's expense" {
+  expect suggested("E5:2 | A5 C4?", "Ann,D4,A5 Bea,C4,F5") == ["Bea", "Ann", ""]
+}
+
+test "finds the one answer to a long chain of suspensions" {
+  chain = " E5:2".repeat(20)
+  expect suggested("{chain} C4:2 r | r{chain} E5:2", "Ann,D4,A5 Bea,C4,F5").join(" ")
+    == "Bea Ann ".repeat(21).trim()
+}
