@@ -11,13 +11,22 @@ import ./singers { Choir }
 // A passage with no answer costs this many rounds. More would miss fewer answers.
 const max_rounds = 1000
 
-// Returns the indexes of each note's singers, who are at most as many as its voices.
-pub fn suggest(piece: Score, choir: Choir, counts: Coverage) -> List<List<Size>> {
+// The order in which notes get their singers. The first two are required notes.
+pub type Priority = covered | short | optional
+
+// Returns the indexes of each note's singers, who are at most as many as its voices. Notes of a
+// lower priority than `down_to` get nobody.
+pub fn suggest(
+  piece: Score,
+  choir: Choir,
+  counts: Coverage,
+  down_to: Priority = :optional,
+) -> List<List<Size>> {
   var assigned = piece.notes.map(_ => List<Size>())
   for passage in passages(piece) {
     notes = passage.map(index => piece.notes[index])
     voices = passage.map(index => counts.voices[index])
-    for path in choose_paths(choir, notes, voices, counts.minimum) {
+    for path in choose_paths(choir, notes, voices, counts.minimum, down_to) {
       for position in path.sung { assigned[passage[position]].push(path.singer) }
     }
   }
@@ -50,14 +59,19 @@ type Demand {
 }
 
 type Search { paths: List<Path>, demands: List<Demand> }
-type Priority = covered | short | optional
 
 fn priority(note: Note, voices: Size, minimum: Int) -> Priority {
   if note.is_optional { :optional } else if voices < minimum { :short } else { :covered }
 }
 
 // Notes get singers only once all those of a higher priority have theirs.
-fn choose_paths(choir: Choir, notes: [Note], voices: [Size], minimum: Int) -> List<Path> {
+fn choose_paths(
+  choir: Choir,
+  notes: [Note],
+  voices: [Size],
+  minimum: Int,
+  down_to: Priority,
+) -> List<Path> {
   var search = Search(choir, notes), settled = List<Size>()
   for level in Priority.all {
     var added = List<Size>()
@@ -68,7 +82,7 @@ fn choose_paths(choir: Choir, notes: [Note], voices: [Size], minimum: Int) -> Li
     }
 
     search = improved(search, settled)
-    if search.lacking() > 0 { break }
+    if search.lacking() > 0 or level == down_to { break }
     settled += added
   }
 

@@ -55,10 +55,16 @@ fn share_out(
   }
 
   for index, note in piece.notes {
-    if note.is_optional != is_optional { continue }
-    while voices[index] < minimum {
-      if not try_raise(edit voices, piece, choir, index, voices[index] + 1) { break }
-    }
+    if note.is_optional == is_optional { top_up(edit voices, piece, choir, index, minimum) }
+  }
+}
+
+// Gives a note as many voices as the other notes can spare, which it finds by bisection.
+fn top_up(edit voices: List<Size>, piece: Score, choir: Choir, index: Size, minimum: Minimum) {
+  var most = min(minimum, choir.singers.size)
+  while voices[index] < most {
+    count = (voices[index] + most + 1) / 2
+    if not try_raise(edit voices, piece, choir, index, count) { most = count - 1 }
   }
 }
 

@@ -118,3 +118,10 @@ test "a trade during a held note gets a caution, and shows in the suggestions" w
     expect run_command("held duo").stdout.contains("found 0 of 1 without a trade")
   })
 }
+
+test "an optional note gets no caution" with scenarios {
+  with_tool(() => {
+    expect run_command("hymn choir").stdout
+      .ends_with("available\n\nPASS: every required note has enough voices.\n")
+  })
+}

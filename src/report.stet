@@ -11,7 +11,9 @@ import ./singers { Choir, Section, Singer }
 pub data Report { piece: Score, choir: Choir, coverage: Coverage }
 
 pub fn Report.render(self, with_assignments: Bool) -> Text {
-  assigned = assignments.suggest(@piece, @choir, @coverage)
+  // The cautions are only about covered notes, which are much the quickest to assign.
+  down_to: assignments.Priority = if with_assignments { :optional } else { :covered }
+  assigned = assignments.suggest(@piece, @choir, @coverage, down_to)
   blocks = [
     @heading(),
     if with_assignments { @suggestions(assigned) } else { "" },
@@ -125,8 +127,10 @@ fn Report.suggestions(self, assigned: [List<Size>]) -> Text {
 
 fn Report.cautions(self, assigned: [List<Size>]) -> Text {
   minimum = @coverage.minimum
-  doubtful =
-    @piece.indexes().filter(index => assigned[index].size < minimum <= @coverage.voices[index])
+  doubtful = @piece.indexes().filter(
+    index => not @piece.notes[index].is_optional
+      and assigned[index].size < minimum <= @coverage.voices[index]
+  )
   title = "Covered, but singers may have to trade places during a held note"
   @by_measure(title, doubtful, index => [
     "found {assigned[index].size} of {minimum} without a trade",
