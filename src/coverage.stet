@@ -84,6 +84,8 @@ fn try_raise(
 
 // A chord only gets harder when a note starts, so those are the only moments to try.
 fn can_divide_throughout(piece: Score, choir: Choir, voices: [Size], index: Size) -> Bool {
+  proved require voices.size == piece.notes.size and index < voices.size
+
   note = piece.notes[index]
   var tried: Size? = none
   for other in piece.overlapping(note) {

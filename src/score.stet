@@ -39,6 +39,16 @@ pub fn Score.indexes(self) -> List<Size> { List.filled_by(@notes.size, index => 
 
 // Returns the indexes of the notes that sound at some tick from `first` through `last`.
 fn Score.sounding_during(self, first: Size, last: Size) -> List<Size> {
+  claim every index in result {
+    index < @notes.size and @notes[index].start <= last and first < @notes[index].end
+  }
+
+  claim every index, note in @notes {
+    if note.start <= last and first < note.end { result.has(index) }
+  }
+
+  claim every later in 0..result.size, earlier in 0..later { result[earlier] < result[later] }
+
   from = @notes.partition_point(note => note.start <= first - @longest)
   to = @notes.partition_point(note => note.start <= last)
   var found = List<Size>()
