@@ -1,5 +1,7 @@
 // Works out how many voices each note of a piece can have.
-import ./division { divide }
+part proofs/coverage
+
+import ./division { Division, divide, fills, is_division, voices_on }
 import ./score { Score }
 import ./singers { Choir }
 
@@ -16,24 +18,108 @@ pub data Coverage {
 
 pub fn Coverage.passes(self) -> Bool { @short_required.is_empty() }
 
-pub fn assess(piece: Score, choir: Choir, minimum: Minimum) -> Coverage {
-  voices = count_voices(piece, choir, minimum)
-  var short_required = List<Size>(), short_optional = List<Size>()
-  for index, note in piece.notes {
-    if voices[index] >= minimum { continue }
-    if note.is_optional { short_optional.push(index) } else { short_required.push(index) }
+// Whether a division gives the minimum to every required note that sounds at `tick`.
+spec fn covers(division: Division, piece: Score, choir: Choir, minimum: Int, tick: Size) -> Bool {
+  is_division(division, choir.singers, piece.notes) and every index, note in piece.notes {
+    if note.sounds_at(tick) and not note.is_optional { voices_on(division, index) >= minimum }
   }
-
-  Coverage { minimum, voices, short_required, short_optional }
 }
 
-// Returns, for each note of the piece, the voices that it has for its whole length, up to
-// `minimum`.
-fn count_voices(piece: Score, choir: Choir, minimum: Minimum) -> List<Size> {
+pub spec fn can_cover(piece: Score, choir: Choir, minimum: Int) -> Bool {
+  every tick: Size { can_cover_at(piece, choir, minimum, tick) }
+}
+
+spec fn can_cover_at(piece: Score, choir: Choir, minimum: Int, tick: Size) -> Bool {
+  any division: Division { covers(division, piece, choir, minimum, tick) }
+}
+
+// Whether a division gives every note that sounds at `tick` its count in `voices`.
+spec fn supplies(
+  division: Division,
+  piece: Score,
+  choir: Choir,
+  voices: [Size],
+  tick: Size,
+) -> Bool {
+  voices.size == piece.notes.size
+    and is_division(division, choir.singers, piece.notes)
+    and every index, note in piece.notes {
+      if note.sounds_at(tick) { voices_on(division, index) >= voices[index] }
+    }
+}
+
+spec fn can_supply(piece: Score, choir: Choir, voices: [Size]) -> Bool {
+  voices.size == piece.notes.size and every tick: Size { can_supply_at(piece, choir, voices, tick) }
+}
+
+spec fn can_supply_at(piece: Score, choir: Choir, voices: [Size], tick: Size) -> Bool {
+  any division: Division { supplies(division, piece, choir, voices, tick) }
+}
+
+// Whether `other` takes no voice from a required note, whatever it does to the optional ones.
+spec fn keeps_required(other: [Size], voices: [Size], piece: Score) -> Bool {
+  other.size == piece.notes.size
+    and voices.size == piece.notes.size
+    and every index, note in piece.notes { note.is_optional or other[index] >= voices[index] }
+}
+
+pub fn assess(piece: Score, choir: Choir, minimum: Minimum) -> Coverage {
+  claim result.passes() == can_cover(piece, choir, minimum)
+
+  // No singer counts toward two notes at the same moment.
+  claim result.minimum == minimum and can_supply(piece, choir, result.voices)
+
+  claim every index, note in piece.notes {
+    result.short_required.has(index) == (result.voices[index] < minimum and not note.is_optional)
+      and result.short_optional.has(index) == (result.voices[index] < minimum and note.is_optional)
+  }
+
+  // A short required note could only gain a voice from another required note. So no optional note
+  // has a voice that it needs.
+  claim every index in result.short_required {
+    every other: List<Size> {
+      if can_supply(piece, choir, other) and keeps_required(other, result.voices, piece) {
+        other[index] == result.voices[index]
+      }
+    }
+  }
+
   var voices = List.filled(piece.notes.size, Size(0))
+  proof silence_is_supplied(piece, choir, voices)
   share_out(edit voices, piece, choir, minimum, is_optional: false)
+  spec required = voices
+  proof verdict_is_exact(piece, choir, minimum, required)
   share_out(edit voices, piece, choir, minimum, is_optional: true)
-  voices
+  prove every other: List<Size> {
+    if keeps_required(other, voices, piece) { is_at_least(other, required) }
+  }
+
+  Coverage {
+    minimum,
+    short_required: short_notes(piece, voices, minimum, is_optional: false),
+    short_optional: short_notes(piece, voices, minimum, is_optional: true),
+    voices,
+  }
+}
+
+fn short_notes(piece: Score, voices: [Size], minimum: Minimum, is_optional: Bool) -> List<Size> {
+  proved require voices.size == piece.notes.size
+  claim every index in result {
+    index < voices.size
+      and voices[index] < minimum
+      and piece.notes[index].is_optional == is_optional
+  }
+
+  claim every index, note in piece.notes {
+    if voices[index] < minimum and note.is_optional == is_optional { result.has(index) }
+  }
+
+  var short = List<Size>()
+  for index, note in piece.notes {
+    if voices[index] < minimum and note.is_optional == is_optional { short.push(index) }
+  }
+
+  short
 }
 
 // Gives voices to the required notes or to the optional ones.
@@ -44,10 +130,25 @@ fn share_out(
   minimum: Minimum,
   is_optional: Bool,
 ) {
+  proved require can_supply(piece, choir, voices) and voices.all(count => count <= minimum)
+  claim can_supply(piece, choir, voices) and voices.all(count => count <= minimum)
+  claim every index, note in piece.notes {
+    if note.is_optional == is_optional {
+      is_settled(piece, choir, voices, index, minimum)
+    } else {
+      voices[index] == (old voices)[index]
+    }
+  }
+
   // At first a note gets all of its voices or none, so that one which can't be covered doesn't take
   // singers from one which can.
   if minimum <= choir.singers.size {
     for index, note in piece.notes {
+      invariant can_supply(piece, choir, voices) and voices.all(count => count <= minimum)
+      invariant every at, each in piece.notes {
+        each.is_optional == is_optional or voices[at] == (old voices)[at]
+      }
+
       if note.is_optional == is_optional {
         _ = try_raise(edit voices, piece, choir, index, minimum)
       }
@@ -55,16 +156,50 @@ fn share_out(
   }
 
   for index, note in piece.notes {
-    if note.is_optional == is_optional { top_up(edit voices, piece, choir, index, minimum) }
+    invariant can_supply(piece, choir, voices) and voices.all(count => count <= minimum)
+    invariant every at, each in piece.notes {
+      each.is_optional == is_optional or voices[at] == (old voices)[at]
+    }
+
+    invariant every at in 0..index {
+      if piece.notes[at].is_optional == is_optional {
+        is_settled(piece, choir, voices, at, minimum)
+      }
+    }
+
+    if note.is_optional == is_optional {
+      spec before = voices
+      top_up(edit voices, piece, choir, index, minimum)
+      proof stays_settled(piece, choir, before, voices, minimum)
+    }
   }
 }
 
 // Gives a note as many voices as the other notes can spare, which it finds by bisection.
 fn top_up(edit voices: List<Size>, piece: Score, choir: Choir, index: Size, minimum: Minimum) {
+  proved require can_supply(piece, choir, voices) and index < voices.size
+  claim can_supply(piece, choir, voices) and is_at_least(voices, old voices)
+  claim every at in 0..voices.size { at == index or voices[at] == (old voices)[at] }
+  claim voices[index] <= max(minimum, (old voices)[index])
+  claim is_settled(piece, choir, voices, index, minimum)
+
   var most = min(minimum, choir.singers.size)
+  proof choir_is_a_limit(piece, choir, voices, index)
   while voices[index] < most {
+    invariant can_supply(piece, choir, voices) and is_at_least(voices, old voices)
+    invariant every at in 0..voices.size { at == index or voices[at] == (old voices)[at] }
+    invariant most <= minimum and voices[index] <= max(minimum, (old voices)[index])
+    invariant most == minimum or is_limit(piece, choir, old voices, index, most)
+
     count = (voices[index] + most + 1) / 2
-    if not try_raise(edit voices, piece, choir, index, count) { most = count - 1 }
+    if not try_raise(edit voices, piece, choir, index, count) {
+      proof refusal_is_a_limit(piece, choir, old voices, voices.with_item_at(index, count), index)
+      most = count - 1
+    }
+  }
+
+  prove every other: List<Size> {
+    if is_at_least(other, voices) { is_at_least(other, old voices) }
   }
 }
 
@@ -76,24 +211,54 @@ fn try_raise(
   index: Size,
   count: Size,
 ) -> Bool {
+  proved require can_supply(piece, choir, voices) and index < voices.size
+  claim result == can_supply(piece, choir, (old voices).with_item_at(index, count))
+  claim voices == if result { (old voices).with_item_at(index, count) } else { old voices }
+
   before = replace(edit voices[index], count)
-  if can_divide_throughout(piece, choir, voices, index) { return true }
+  proof only_its_span_matters(piece, choir, old voices, voices, index)
+  if can_supply_during(piece, choir, voices, index) { return true }
   voices[index] = before
   false
 }
 
 // A chord only gets harder when a note starts, so those are the only moments to try.
-fn can_divide_throughout(piece: Score, choir: Choir, voices: [Size], index: Size) -> Bool {
+fn can_supply_during(piece: Score, choir: Choir, voices: [Size], index: Size) -> Bool {
   proved require voices.size == piece.notes.size and index < voices.size
+  claim if result {
+    supplies_entries(piece, choir, voices, index)
+  } else {
+    not can_supply(piece, choir, voices)
+  }
 
   note = piece.notes[index]
+  neighbors = piece.overlapping(note)
   var tried: Size? = none
-  for other in piece.overlapping(note) {
+  for done, other in neighbors {
+    invariant if tried is some(latest) { can_supply_at(piece, choir, voices, latest) }
+    invariant every at in 0..done {
+      can_supply_at(piece, choir, voices, max(note.start, piece.notes[neighbors[at]].start))
+    }
+
     tick = max(note.start, piece.notes[other].start)
-    if tried == tick { continue }
-    if divide(choir, piece.notes, piece.chord_at(tick), voices) is none { return false }
+    if tried != tick and not has_division_at(piece, choir, voices, tick) { return false }
     tried = tick
   }
 
   true
+}
+
+fn has_division_at(piece: Score, choir: Choir, voices: [Size], tick: Size) -> Bool {
+  proved require voices.size == piece.notes.size
+  claim result == can_supply_at(piece, choir, voices, tick)
+
+  chord = piece.chord_at(tick)
+  prove every each: Division {
+    supplies(each, piece, choir, voices, tick)
+      == (is_division(each, choir.singers, piece.notes) and fills(each, chord, voices))
+  }
+
+  found = divide(choir, piece.notes, chord, voices)
+  prove if found is some(each) { supplies(each, piece, choir, voices, tick) }
+  found is not none
 }

@@ -2,7 +2,7 @@ import ./samples { SmallChoir, SmallMinimum, SmallNote, SmallScore, SmallSinger 
 import ./samples { small_choir, small_score, soprano_lines, sopranos }
 
 fn counted(lines: Str, ranges: Str, minimum: Minimum) -> List<Size> {
-  count_voices(soprano_lines(lines), sopranos(ranges), minimum)
+  assess(soprano_lines(lines), sopranos(ranges), minimum).voices
 }
 
 test "a held note keeps its singer until it ends, and no longer" {
@@ -70,7 +70,7 @@ test "agrees with trying every division" (
 ) {
   notes = drawn.sorted_by(note => note.start)
   choir = small_choir(people)
-  voices = count_voices(small_score(notes), choir, minimum)
+  voices = assess(small_score(notes), choir, minimum).voices
   expect model_can_sing(people, notes, index => voices[index])
 
   var required = List<Size>()
@@ -84,5 +84,5 @@ test "agrees with trying every division" (
   expect required.all(count => count == minimum)
     == model_can_sing(people, notes, index => if notes[index].is_optional { 0 } else { minimum })
   expect required
-    == count_voices(small_score(notes.filter(note => not note.is_optional)), choir, minimum)
+    == assess(small_score(notes.filter(note => not note.is_optional)), choir, minimum).voices
 }

@@ -17,7 +17,7 @@ pub data Note {
 
 pub fn Note.sounding(self) -> Pitch { @clef.sounding(@written) }
 pub fn Note.height(self) -> Int { @sounding().height() }
-pub fn Note.sounds_at(self, tick: Size) -> Bool { @start <= tick < @end }
+pub spec fn Note.sounds_at(self, tick: Size) -> Bool { @start <= tick < @end }
 
 // The notes are in the order that they start. With the length of the longest, that narrows the
 // search for those that sound at a given time.

@@ -1,0 +1,170 @@
+// Why raising one note's count at a time settles the whole piece.
+part of coverage
+
+spec fn is_at_least(more: [Size], voices: [Size]) -> Bool {
+  more.size == voices.size and every index in 0..voices.size { more[index] >= voices[index] }
+}
+
+// Whether a note can't have more than `most` voices unless some note loses one.
+spec fn is_limit(piece: Score, choir: Choir, voices: [Size], index: Int, most: Int) -> Bool {
+  0 <= index < voices.size and every more: List<Size> {
+    if can_supply(piece, choir, more) and is_at_least(more, voices) { more[index] <= most }
+  }
+}
+
+// Whether a note has the minimum, or else all that it can get.
+spec fn is_settled(piece: Score, choir: Choir, voices: [Size], index: Int, minimum: Int) -> Bool {
+  0 <= index < voices.size
+    and (voices[index] >= minimum or is_limit(piece, choir, voices, index, voices[index]))
+}
+
+// Whether there's a division when a note starts, and whenever another enters while it's held.
+spec fn supplies_entries(piece: Score, choir: Choir, voices: [Size], index: Size) -> Bool {
+  index < piece.notes.size and every other in 0..piece.notes.size {
+    if piece.notes[index].sounds_at(piece.notes[other].start) {
+      can_supply_at(piece, choir, voices, piece.notes[other].start)
+    }
+  }
+}
+
+proof fn silence_is_supplied(piece: Score, choir: Choir, voices: [Size]) {
+  require voices.size == piece.notes.size and every count in voices { count == 0 }
+  claim can_supply(piece, choir, voices)
+
+  rest: Size? = none
+  nobody = choir.singers.map(_ => rest)
+  prove every tick: Size { can_supply_at(piece, choir, voices, tick) } by {
+    prove supplies(nobody, piece, choir, voices, tick)
+  }
+}
+
+proof fn only_its_span_matters(
+  piece: Score,
+  choir: Choir,
+  before: [Size],
+  voices: [Size],
+  index: Size,
+) {
+  require can_supply(piece, choir, before) and voices.size == before.size and index < voices.size
+  require every at in 0..voices.size { at == index or voices[at] == before[at] }
+  claim if supplies_entries(piece, choir, voices, index) { can_supply(piece, choir, voices) }
+
+  if not supplies_entries(piece, choir, voices, index) { return }
+  prove every tick: Size { can_supply_at(piece, choir, voices, tick) } by {
+    if piece.notes[index].sounds_at(tick) {
+      entries_are_hardest(piece, choir, voices, index, tick)
+    } else {
+      prove can_supply_at(piece, choir, before, tick)
+      prove every each: Division {
+        if supplies(each, piece, choir, before, tick) { supplies(each, piece, choir, voices, tick) }
+      }
+    }
+  }
+}
+
+// If no note starts at a tick, the division of the tick before will do.
+proof fn entries_are_hardest(piece: Score, choir: Choir, voices: [Size], index: Size, tick: Size) {
+  require supplies_entries(piece, choir, voices, index) and piece.notes[index].sounds_at(tick)
+  claim can_supply_at(piece, choir, voices, tick)
+  decreases tick
+
+  if any other in 0..piece.notes.size { piece.notes[other].start == tick } { return }
+  entries_are_hardest(piece, choir, voices, index, tick - 1)
+  prove every each: Division {
+    if supplies(each, piece, choir, voices, tick - 1) { supplies(each, piece, choir, voices, tick) }
+  }
+}
+
+proof fn fewer_are_supplied(piece: Score, choir: Choir, more: [Size], voices: [Size]) {
+  require can_supply(piece, choir, more) and is_at_least(more, voices)
+  claim can_supply(piece, choir, voices)
+
+  prove every tick: Size { can_supply_at(piece, choir, voices, tick) } by {
+    prove can_supply_at(piece, choir, more, tick)
+    prove every each: Division {
+      if supplies(each, piece, choir, more, tick) { supplies(each, piece, choir, voices, tick) }
+    }
+  }
+}
+
+proof fn choir_is_a_limit(piece: Score, choir: Choir, voices: [Size], index: Size) {
+  require voices.size == piece.notes.size and index < voices.size
+  claim is_limit(piece, choir, voices, index, choir.singers.size)
+
+  prove every more: List<Size> {
+    if can_supply(piece, choir, more) { more[index] <= choir.singers.size }
+  } by {
+    prove can_supply_at(piece, choir, more, piece.notes[index].start)
+  }
+}
+
+proof fn refusal_is_a_limit(
+  piece: Score,
+  choir: Choir,
+  voices: [Size],
+  refused: [Size],
+  index: Size,
+) {
+  require refused.size == voices.size
+    and index < voices.size
+    and not can_supply(piece, choir, refused)
+  require every at in 0..voices.size { at == index or refused[at] == voices[at] }
+  claim is_limit(piece, choir, voices, index, refused[index] - 1)
+
+  prove every more: List<Size> {
+    if can_supply(piece, choir, more) and is_at_least(more, voices) { more[index] < refused[index] }
+  } by {
+    if more[index] >= refused[index] { fewer_are_supplied(piece, choir, more, refused) }
+  }
+}
+
+proof fn stays_settled(piece: Score, choir: Choir, before: [Size], voices: [Size], minimum: Int) {
+  require is_at_least(voices, before)
+  claim every index in 0..voices.size {
+    if is_settled(piece, choir, before, index, minimum) {
+      is_settled(piece, choir, voices, index, minimum)
+    }
+  }
+
+  prove every more: List<Size> {
+    if is_at_least(more, voices) { is_at_least(more, before) }
+  }
+}
+
+// If the piece can be covered, the counts that do so show that no short note was at its limit.
+proof fn verdict_is_exact(piece: Score, choir: Choir, minimum: Minimum, voices: [Size]) {
+  require can_supply(piece, choir, voices)
+  require every index, note in piece.notes {
+    if note.is_optional {
+      voices[index] == 0
+    } else {
+      voices[index] <= minimum and is_settled(piece, choir, voices, index, minimum)
+    }
+  }
+
+  claim can_cover(piece, choir, minimum)
+    == every index, note in piece.notes { note.is_optional or voices[index] >= minimum }
+
+  if every index, note in piece.notes { note.is_optional or voices[index] >= minimum } {
+    prove every tick: Size { can_cover_at(piece, choir, minimum, tick) } by {
+      prove can_supply_at(piece, choir, voices, tick)
+      prove every each: Division {
+        if supplies(each, piece, choir, voices, tick) { covers(each, piece, choir, minimum, tick) }
+      }
+    }
+  } else if can_cover(piece, choir, minimum) {
+    first = piece.notes.first_where(note => not note.is_optional) else return
+    prove can_cover_at(piece, choir, minimum, first.start)
+    prove minimum <= choir.singers.size
+    enough = Size(minimum)
+    full = piece.notes.map(note => if note.is_optional { Size(0) } else { enough })
+    prove every tick: Size { can_supply_at(piece, choir, full, tick) } by {
+      prove can_cover_at(piece, choir, minimum, tick)
+      prove every each: Division {
+        if covers(each, piece, choir, minimum, tick) { supplies(each, piece, choir, full, tick) }
+      }
+    }
+
+    prove can_supply(piece, choir, full) and is_at_least(full, voices)
+  }
+}
