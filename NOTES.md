@@ -16,3 +16,22 @@
 4. If any division of my singers covers all the required notes, the piece passes.
 5. An optional note never fails a piece, and never takes a voice that a required note needs.
 6. Every required note that lacks the minimum is listed, under its measure.
+
+## Other rules
+- When notes compete for singers, the one that starts first is covered, and then the one that's
+  written first. A note that can't have the minimum gets only the singers who are left over, so it
+  never spoils one that can.
+- A note's count is the voices that it has for its whole length. A singer who's free for only part
+  of a short required note, and so can't raise its count, may count toward an optional one.
+- Tied notes are one note, which is listed under the measure where it starts. Both ends of a tie are
+  optional, or neither is.
+- Two parts of a section in unison are two notes, and each needs its own singers. One divisi can't
+  have the same pitch twice.
+- Singers' and sections' names ignore case and extra spaces. Parts' names and pitches don't.
+- A section that has notes but no singers fails on its required notes, and isn't an input error. The
+  report points out any section that's in only one of the two files.
+- Availability is for the whole piece: yes, y or true, or else no, n or false. A blank is refused.
+- A score with no notes, or a roster with no singers, is refused.
+- Suggestions name no more singers than the minimum. In a passage of overlapping notes, they go to
+  covered required notes, then short ones, then optional ones. If one of those groups can't be
+  filled with singers who stay on their notes, the later ones are left open.
