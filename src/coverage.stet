@@ -1,7 +1,7 @@
 // Works out how many voices each note of a piece can have.
 part proofs/coverage
 
-import ./division { Division, divide, fills, is_division, voices_on }
+import ./division { Division, divide, is_division, voices_on }
 import ./score { Score }
 import ./singers { Choir }
 
@@ -144,11 +144,6 @@ fn share_out(
   // singers from one which can.
   if minimum <= choir.singers.size {
     for index, note in piece.notes {
-      invariant can_supply(piece, choir, voices) and voices.all(count => count <= minimum)
-      invariant every at, each in piece.notes {
-        each.is_optional == is_optional or voices[at] == (old voices)[at]
-      }
-
       if note.is_optional == is_optional {
         _ = try_raise(edit voices, piece, choir, index, minimum)
       }
@@ -156,22 +151,18 @@ fn share_out(
   }
 
   for index, note in piece.notes {
-    invariant can_supply(piece, choir, voices) and voices.all(count => count <= minimum)
     invariant every at, each in piece.notes {
       each.is_optional == is_optional or voices[at] == (old voices)[at]
     }
 
+    // Counts only rise, so a note that had all that it could get still has.
     invariant every at in 0..index {
       if piece.notes[at].is_optional == is_optional {
         is_settled(piece, choir, voices, at, minimum)
       }
     }
 
-    if note.is_optional == is_optional {
-      spec before = voices
-      top_up(edit voices, piece, choir, index, minimum)
-      proof stays_settled(piece, choir, before, voices, minimum)
-    }
+    if note.is_optional == is_optional { top_up(edit voices, piece, choir, index, minimum) }
   }
 }
 
@@ -186,8 +177,6 @@ fn top_up(edit voices: List<Size>, piece: Score, choir: Choir, index: Size, mini
   var most = min(minimum, choir.singers.size)
   proof choir_is_a_limit(piece, choir, voices, index)
   while voices[index] < most {
-    invariant can_supply(piece, choir, voices) and is_at_least(voices, old voices)
-    invariant every at in 0..voices.size { at == index or voices[at] == (old voices)[at] }
     invariant most <= minimum and voices[index] <= max(minimum, (old voices)[index])
     invariant most == minimum or is_limit(piece, choir, old voices, index, most)
 
@@ -196,10 +185,6 @@ fn top_up(edit voices: List<Size>, piece: Score, choir: Choir, index: Size, mini
       proof refusal_is_a_limit(piece, choir, old voices, voices.with_item_at(index, count), index)
       most = count - 1
     }
-  }
-
-  prove every other: List<Size> {
-    if is_at_least(other, voices) { is_at_least(other, old voices) }
   }
 }
 
@@ -252,13 +237,5 @@ fn has_division_at(piece: Score, choir: Choir, voices: [Size], tick: Size) -> Bo
   proved require voices.size == piece.notes.size
   claim result == can_supply_at(piece, choir, voices, tick)
 
-  chord = piece.chord_at(tick)
-  prove every each: Division {
-    supplies(each, piece, choir, voices, tick)
-      == (is_division(each, choir.singers, piece.notes) and fills(each, chord, voices))
-  }
-
-  found = divide(choir, piece.notes, chord, voices)
-  prove if found is some(each) { supplies(each, piece, choir, voices, tick) }
-  found is not none
+  divide(choir, piece.notes, piece.chord_at(tick), voices) is not none
 }

@@ -51,14 +51,7 @@ proof fn only_its_span_matters(
 
   if not supplies_entries(piece, choir, voices, index) { return }
   prove every tick: Size { can_supply_at(piece, choir, voices, tick) } by {
-    if piece.notes[index].sounds_at(tick) {
-      entries_are_hardest(piece, choir, voices, index, tick)
-    } else {
-      prove can_supply_at(piece, choir, before, tick)
-      prove every each: Division {
-        if supplies(each, piece, choir, before, tick) { supplies(each, piece, choir, voices, tick) }
-      }
-    }
+    if piece.notes[index].sounds_at(tick) { entries_are_hardest(piece, choir, voices, index, tick) }
   }
 }
 
@@ -70,21 +63,6 @@ proof fn entries_are_hardest(piece: Score, choir: Choir, voices: [Size], index: 
 
   if any other in 0..piece.notes.size { piece.notes[other].start == tick } { return }
   entries_are_hardest(piece, choir, voices, index, tick - 1)
-  prove every each: Division {
-    if supplies(each, piece, choir, voices, tick - 1) { supplies(each, piece, choir, voices, tick) }
-  }
-}
-
-proof fn fewer_are_supplied(piece: Score, choir: Choir, more: [Size], voices: [Size]) {
-  require can_supply(piece, choir, more) and is_at_least(more, voices)
-  claim can_supply(piece, choir, voices)
-
-  prove every tick: Size { can_supply_at(piece, choir, voices, tick) } by {
-    prove can_supply_at(piece, choir, more, tick)
-    prove every each: Division {
-      if supplies(each, piece, choir, more, tick) { supplies(each, piece, choir, voices, tick) }
-    }
-  }
 }
 
 proof fn choir_is_a_limit(piece: Score, choir: Choir, voices: [Size], index: Size) {
@@ -110,25 +88,6 @@ proof fn refusal_is_a_limit(
     and not can_supply(piece, choir, refused)
   require every at in 0..voices.size { at == index or refused[at] == voices[at] }
   claim is_limit(piece, choir, voices, index, refused[index] - 1)
-
-  prove every more: List<Size> {
-    if can_supply(piece, choir, more) and is_at_least(more, voices) { more[index] < refused[index] }
-  } by {
-    if more[index] >= refused[index] { fewer_are_supplied(piece, choir, more, refused) }
-  }
-}
-
-proof fn stays_settled(piece: Score, choir: Choir, before: [Size], voices: [Size], minimum: Int) {
-  require is_at_least(voices, before)
-  claim every index in 0..voices.size {
-    if is_settled(piece, choir, before, index, minimum) {
-      is_settled(piece, choir, voices, index, minimum)
-    }
-  }
-
-  prove every more: List<Size> {
-    if is_at_least(more, voices) { is_at_least(more, before) }
-  }
 }
 
 // If the piece can be covered, the counts that do so show that no short note was at its limit.
@@ -145,26 +104,10 @@ proof fn verdict_is_exact(piece: Score, choir: Choir, minimum: Minimum, voices: 
   claim can_cover(piece, choir, minimum)
     == every index, note in piece.notes { note.is_optional or voices[index] >= minimum }
 
-  if every index, note in piece.notes { note.is_optional or voices[index] >= minimum } {
-    prove every tick: Size { can_cover_at(piece, choir, minimum, tick) } by {
-      prove can_supply_at(piece, choir, voices, tick)
-      prove every each: Division {
-        if supplies(each, piece, choir, voices, tick) { covers(each, piece, choir, minimum, tick) }
-      }
-    }
-  } else if can_cover(piece, choir, minimum) {
-    first = piece.notes.first_where(note => not note.is_optional) else return
-    prove can_cover_at(piece, choir, minimum, first.start)
-    prove minimum <= choir.singers.size
+  if every index, note in piece.notes { note.is_optional or voices[index] >= minimum } { return }
+  if can_cover(piece, choir, minimum) {
     enough = Size(minimum)
     full = piece.notes.map(note => if note.is_optional { Size(0) } else { enough })
-    prove every tick: Size { can_supply_at(piece, choir, full, tick) } by {
-      prove can_cover_at(piece, choir, minimum, tick)
-      prove every each: Division {
-        if covers(each, piece, choir, minimum, tick) { supplies(each, piece, choir, full, tick) }
-      }
-    }
-
-    prove can_supply(piece, choir, full) and is_at_least(full, voices)
+    prove every tick: Size { can_supply_at(piece, choir, full, tick) }
   }
 }

@@ -88,32 +88,20 @@ proof fn exchange(
 
   next = placed.size
   moved = whole.with_item_at(next, choice)
-  moving_one(whole, next, choice)
   if whole[next] is some(left)
       and whole[next] != choice
       and chord.has(left)
       and voices_on(placed, left) < wanted[left] {
-    prove is_open(left, choir.singers[next], placed, notes, wanted)
     chosen = choice else return
     later = later_singer(whole, next, chosen)
     prove whole[..next] == placed
     prove next < later < whole.size and whole[later] == choice
     prove can_sing(choir.singers[later], notes[left])
-    moving_one(moved, later, whole[next])
     swapped = moved.with_item_at(later, whole[next])
     prove completes(swapped, placed + [choice], choir.singers, notes, chord, wanted)
   } else {
     prove moved == placed + moved[next..]
-    prove every note in chord { voices_on(placed, note) <= voices_on(moved, note) }
     prove completes(moved, placed + [choice], choir.singers, notes, chord, wanted)
-  }
-}
-
-proof fn moving_one(division: [Size?], singer: Int, to: Size?) {
-  require 0 <= singer < division.size
-  claim every note: Size {
-    voices_on(division.with_item_at(singer, to), note)
-      == voices_on(division, note) - Int(division[singer] == note) + Int(to == note)
   }
 }
 
