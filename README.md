@@ -81,7 +81,7 @@ have their own rhythms, use ties, or declare several parts with the same section
 
 Proved, for every score and roster once they've been read:
 
-- A singer counts toward a note exactly when she's available, in its section, and its pitch after
+- A singer can count toward a note exactly when she's available, in its section, and its pitch after
   the clef's transposition is in her range.
 - A piece passes exactly when, at every moment, some division of the singers gives each required
   note the minimum. Optional notes have no say in that.
