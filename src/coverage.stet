@@ -155,7 +155,7 @@ fn share_out(
       each.is_optional == is_optional or voices[at] == (old voices)[at]
     }
 
-    // Counts only rise, so a note that had all that it could get still has.
+    // Counts only rise, so a note that is at its limit stays there.
     invariant every at in 0..index {
       if piece.notes[at].is_optional == is_optional {
         is_settled(piece, choir, voices, at, minimum)
