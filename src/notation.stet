@@ -65,6 +65,9 @@ fn Reader.declare_part(edit self, declaration: Str) {
   name = label.trim()
   if name.is_empty() or section.is_blank() { fail misshapen }
   if @parts.has(name) { fail mistake("there's already a part called {name}") }
+
+  // Such a part's music would be read as the piece's title, and go unchecked.
+  if name.words().first() == "title" { fail mistake("a part's name can't begin with \"title\"") }
   @parts[name] = Part { name, section: Section(section.trim()), clef: parse_clef(clef.trim()) }
 }
 

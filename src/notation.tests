@@ -59,3 +59,10 @@ test "a mistake is refused, with its line" {
   expect refusal("measure 1\nS: C5:20000000000 C5:20000000000")
     == "line 4: the piece has too many beats to count"
 }
+
+test "a part's music can't be taken for the title" {
+  name = each("title", "title 2")
+  expect refusal("part {name}: Soprano, treble\nmeasure 1\nS: C5\n{name} : C7")
+    == `line 3: a part's name can't begin with "title"`
+  expect notes_of("part titles: Alto, treble\nmeasure 1\ntitles: C7") == ["1 titles C7 0..1"]
+}
