@@ -29,6 +29,12 @@ pub fn parse(text: Str) -> Score {
   var reader = Reader {}
   for index, line in text.trim_prefix("\u{feff}").lines() {
     reader.line = index + 1
+
+    // An editor may show a line break there, and a comment or a title would hide what follows it.
+    if line.trim().has('\r') {
+      fail Mistake { message: "a CR isn't followed by an LF", line: reader.line }
+    }
+
     reader.read_line(unicode.trim(line.cut_text("//").0)) catch e {
       fail Mistake { ..e, line: e.line else reader.line }
     }

@@ -66,3 +66,9 @@ test "a part's music can't be taken for the title" {
     == `line 3: a part's name can't begin with "title"`
   expect notes_of("part titles: Alto, treble\nmeasure 1\ntitles: C7") == ["1 titles C7 0..1"]
 }
+
+test "a bare CR can't hide a line of music" {
+  above = each("// the tenors enter", "title Ave")
+  expect refusal("measure 1\nS: C5\n{above}\rT: C7") == "line 5: a CR isn't followed by an LF"
+  expect notes_of("measure 1\r\r\nS: C5\r") == ["1 S C5 0..1"]
+}
