@@ -28,6 +28,12 @@ test "nobody can be listed twice, even in another section" {
     == "line 3: ZOË  lee is listed twice; if these are two people, give them different names"
 }
 
+test "a no-break space doesn't make a second singer or section" {
+  expect refusal(header + "Ann Lee,Alto,G3,D5,yes\nAnn\u{a0}Lee,Alto,G3,D5,yes")
+    .contains("is listed twice")
+  expect parse(header + "Ann,Alto\u{a0} 2,G3,D5,yes").singers[0].section.key == "alto 2"
+}
+
 test "a bad row is refused, with its line" {
   (row, message) = each(
     ("Ann,Soprano,A5,C4,yes", "the lowest note, A5, is above the highest, C4"),

@@ -7,8 +7,8 @@ pub type Section { pub readonly name: Text, pub readonly key: Text }
 
 pub fn Section.new(name: Str) -> Section { Section { name, key: name_key(name) } }
 
-// Ignores case and extra spaces.
-pub fn name_key(name: Str) -> Text { unicode.name_key(name).words().list().join(" ") }
+// Ignores case and extra spaces, including the no-break ones that come with pasted text.
+pub fn name_key(name: Str) -> Text { unicode.words(unicode.name_key(name)).join(" ") }
 
 pub data Singer { name: Text, section: Section, lowest: Pitch, highest: Pitch, is_available: Bool }
 
