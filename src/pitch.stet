@@ -38,8 +38,34 @@ pub type Octave = Int where -1 <= it <= 10
 pub data Pitch { letter: Letter, accidental: Accidental, octave: Octave }
 pub type WrittenPitch = Pitch where 0 <= it.octave <= 9
 
+// The notation's rules are stated again for the claims, so that a slip in a table can't pass.
+pub spec fn Pitch.spelling(self) -> [u8] {
+  letter = "CDEFGAB".bytes[Int(@letter)]
+  signs = match @accidental {
+    :double_flat => "bb"
+    :flat => "b"
+    :natural => ""
+    :sharp => "#"
+    :double_sharp => "##"
+  }
+
+  [letter] + signs.bytes + signed_decimal(@octave)
+}
+
+// Counts white keys from middle C. Each is a whole tone above the last, except for F and C.
+spec fn Pitch.semitones_from_middle_c(self) -> Int {
+  white_keys = 7 * (@octave - 4) + "CDEFGAB".bytes.find_or_end(@spelling()[0])
+  half_steps = white_keys.floor_div(7) + (white_keys + 4).floor_div(7)
+  2 * white_keys - half_steps + @spelling().count_of('#') - @spelling().count_of('b')
+}
+
 // Reads a pitch such as "C4", "F#5" or "Bb2".
 pub fn parse_pitch(text: Str) -> WrittenPitch? {
+  claim if result is some(pitch) { text == pitch.spelling() }
+  claim every pitch: WrittenPitch {
+    if text == pitch.spelling() { result == pitch }
+  }
+
   octave = try (try text.bytes.last()).to_digit(10)
   spelling = text.bytes[..text.size - 1]
   for letter in Letter.all {
@@ -52,11 +78,17 @@ pub fn parse_pitch(text: Str) -> WrittenPitch? {
 }
 
 pub Pitch is Shown {
-  fn text(self) -> Text { "{@letter.symbol}{@accidental.symbol}{@octave}" }
+  fn text(self) -> Text {
+    claim result == @spelling()
+
+    "{@letter.symbol}{@accidental.symbol}{@octave}"
+  }
 }
 
 // Counts semitones as MIDI does. Compare pitches by this, since B#3 and C4 sound the same.
 pub fn Pitch.height(self) -> Int {
+  claim result == 60 + @semitones_from_middle_c()
+
   (@octave + 1) * 12 + @letter.semitones + @accidental.semitones
 }
 
