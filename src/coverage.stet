@@ -63,6 +63,31 @@ spec fn keeps_required(other: [Size], voices: [Size], piece: Score) -> Bool {
     and every index, note in piece.notes { note.is_optional or other[index] >= voices[index] }
 }
 
+// Whether a note has a better right to singers than the one at `index`. A required note comes
+// before an optional one, and otherwise it has to be both covered and earlier in the score.
+spec fn outranks(rival: Int, index: Int, piece: Score, voices: [Size], minimum: Int) -> Bool {
+  if not (0 <= rival < piece.notes.size == voices.size and 0 <= index < voices.size) {
+    return false
+  }
+
+  if piece.notes[rival].is_optional == piece.notes[index].is_optional {
+    rival < index and voices[rival] >= minimum
+  } else {
+    piece.notes[index].is_optional
+  }
+}
+
+// Whether a note could only have the minimum by taking a voice from one that outranks it.
+spec fn is_outranked(index: Int, piece: Score, choir: Choir, voices: [Size], minimum: Int) -> Bool {
+  0 <= index < voices.size == piece.notes.size and every other: List<Size> {
+    if can_supply(piece, choir, other) and other[index] >= minimum {
+      any rival in 0..voices.size {
+        outranks(rival, index, piece, voices, minimum) and other[rival] < voices[rival]
+      }
+    }
+  }
+}
+
 pub fn assess(piece: Score, choir: Choir, minimum: Minimum) -> Coverage {
   claim result.passes() == can_cover(piece, choir, minimum)
 
@@ -84,12 +109,25 @@ pub fn assess(piece: Score, choir: Choir, minimum: Minimum) -> Coverage {
     }
   }
 
+  // Of two notes that compete, it's the later one that's listed.
+  claim every index, count in result.voices {
+    count == minimum or is_outranked(index, piece, choir, result.voices, minimum)
+  }
+
   var voices = List.filled(piece.notes.size, Size(0))
   proof silence_is_supplied(piece, choir, voices)
   share_out(edit voices, piece, choir, minimum, is_optional: false)
   spec required = voices
   proof verdict_is_exact(piece, choir, minimum, required)
   share_out(edit voices, piece, choir, minimum, is_optional: true)
+  prove every index, note in piece.notes {
+    if not note.is_optional and voices[index] < minimum {
+      is_outranked(index, piece, choir, voices, minimum)
+    }
+  } by {
+    stays_outranked(index, piece, choir, required, voices, minimum)
+  }
+
   prove every other: List<Size> {
     if keeps_required(other, voices, piece) { is_at_least(other, required) }
   }
@@ -131,26 +169,24 @@ fn share_out(
   is_optional: Bool,
 ) {
   proved require can_supply(piece, choir, voices) and voices.all(count => count <= minimum)
+  proved require every index, note in piece.notes {
+    voices[index] == 0 or (is_optional and not note.is_optional)
+  }
+
   claim can_supply(piece, choir, voices) and voices.all(count => count <= minimum)
   claim every index, note in piece.notes {
     if note.is_optional == is_optional {
       is_settled(piece, choir, voices, index, minimum)
+        and (voices[index] == minimum or is_outranked(index, piece, choir, voices, minimum))
     } else {
       voices[index] == (old voices)[index]
     }
   }
 
-  // At first a note gets all of its voices or none, so that one which can't be covered doesn't take
-  // singers from one which can.
-  if minimum <= choir.singers.size {
-    for index, note in piece.notes {
-      if note.is_optional == is_optional {
-        _ = try_raise(edit voices, piece, choir, index, minimum)
-      }
-    }
-  }
-
+  cover_in_order(edit voices, piece, choir, minimum, is_optional)
+  spec covered = voices
   for index, note in piece.notes {
+    invariant is_at_least(voices, covered)
     invariant every at, each in piece.notes {
       each.is_optional == is_optional or voices[at] == (old voices)[at]
     }
@@ -163,6 +199,73 @@ fn share_out(
     }
 
     if note.is_optional == is_optional { top_up(edit voices, piece, choir, index, minimum) }
+  }
+
+  prove every index, note in piece.notes {
+    if note.is_optional == is_optional and voices[index] < minimum {
+      is_outranked(index, piece, choir, voices, minimum)
+    }
+  } by {
+    stays_outranked(index, piece, choir, covered, voices, minimum)
+  }
+}
+
+// At first a note gets all of its voices or none, so that one which can't be covered doesn't take
+// singers from one which can.
+fn cover_in_order(
+  edit voices: List<Size>,
+  piece: Score,
+  choir: Choir,
+  minimum: Minimum,
+  is_optional: Bool,
+) {
+  proved require can_supply(piece, choir, voices) and voices.all(count => count <= minimum)
+  proved require every index, note in piece.notes {
+    voices[index] == 0 or (is_optional and not note.is_optional)
+  }
+
+  claim can_supply(piece, choir, voices) and voices.all(count => count <= minimum)
+  claim every index, note in piece.notes {
+    if note.is_optional == is_optional {
+      voices[index] == minimum or is_outranked(index, piece, choir, voices, minimum)
+    } else {
+      voices[index] == (old voices)[index]
+    }
+  }
+
+  if minimum > choir.singers.size {
+    prove every index in 0..voices.size { is_outranked(index, piece, choir, voices, minimum) } by {
+      choir_is_a_limit(piece, choir, piece.notes.map(_ => Size(0)), index)
+    }
+
+    return
+  }
+
+  for index, note in piece.notes {
+    invariant can_supply(piece, choir, voices) and voices.all(count => count <= minimum)
+    invariant every at, each in piece.notes {
+      if at >= index or each.is_optional != is_optional {
+        voices[at] == (old voices)[at]
+      } else {
+        voices[at] == minimum
+          or (voices[at] == 0 and is_outranked(at, piece, choir, voices, minimum))
+      }
+    }
+
+    if note.is_optional != is_optional { continue }
+    spec before = voices
+    if try_raise(edit voices, piece, choir, index, minimum) {
+      prove every at in 0..index {
+        if is_outranked(at, piece, choir, before, minimum) {
+          is_outranked(at, piece, choir, voices, minimum)
+        }
+      } by {
+        stays_outranked(at, piece, choir, before, voices, minimum)
+      }
+    } else {
+      proof refusal_is_a_limit(piece, choir, voices, voices.with_item_at(index, minimum), index)
+      proof limit_is_outranked(index, piece, choir, voices, minimum)
+    }
   }
 }
 

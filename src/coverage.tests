@@ -18,6 +18,14 @@ test "a note that can't be covered doesn't spoil one that can" {
   expect counted("[A5 C5]", "Ann,C4,A5 Bea,C4,F5", 2) == [0, 2]
 }
 
+test "of two notes that compete, the one that starts first is covered, then the one written first" {
+  expect counted("r C5 | E5:2", "Ann,C4,A5", 1) == [1, 0]
+  expect counted(each("[C5 E5]", "[E5 C5]", "[C5? E5?]", "E5 | C5:1"), "Ann,C4,A5", 1) == [1, 0]
+
+  // A note that has lost to an earlier one doesn't stand in the way of a later one.
+  expect counted("C5:2 C5:2 | r E5:2 r", "Ann,C4,A5", 1) == [1, 0, 1]
+}
+
 test "an optional note gives way to a required one that starts later or is short anyway" {
   expect counted("E5?:2 | r C5", "Ann,C4,A5", 1) == [0, 1]
   expect counted("[C5? A5]", "Ann,C4,A5 Bea,C4,F5", 2) == [1, 1]

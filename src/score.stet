@@ -27,8 +27,13 @@ pub type Score { pub readonly title: Text?, pub readonly notes: List<Note>, long
   }
   claim every note in @notes { note.end - note.start <= @longest }
 
+// Whether the score has just these notes, and those that start together are still in this order.
+pub spec fn Score.keeps_order_of(self, notes: [Note]) -> Bool {
+  keeps_ties(@notes, notes, (a, b) => a.start < b.start)
+}
+
 pub fn Score.new(take title: Text?, notes: [Note]) -> Score {
-  claim is_permutation(result.notes, notes)
+  claim is_permutation(result.notes, notes) and result.keeps_order_of(notes)
 
   var longest: Size = 0
   for note in notes { longest = max(longest, note.end - note.start) }

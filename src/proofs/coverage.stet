@@ -111,3 +111,25 @@ proof fn verdict_is_exact(piece: Score, choir: Choir, minimum: Minimum, voices: 
     prove every tick: Size { can_supply_at(piece, choir, full, tick) }
   }
 }
+
+// A note that's refused while only those that outrank it have voices has lost to one of them.
+proof fn limit_is_outranked(index: Int, piece: Score, choir: Choir, voices: [Size], minimum: Int) {
+  require voices.size == piece.notes.size and is_limit(piece, choir, voices, index, minimum - 1)
+  require every rival, count in voices {
+    count == 0 or outranks(rival, index, piece, voices, minimum)
+  }
+
+  claim is_outranked(index, piece, choir, voices, minimum)
+}
+
+proof fn stays_outranked(
+  index: Int,
+  piece: Score,
+  choir: Choir,
+  voices: [Size],
+  more: [Size],
+  minimum: Int,
+) {
+  require is_outranked(index, piece, choir, voices, minimum) and is_at_least(more, voices)
+  claim is_outranked(index, piece, choir, more, minimum)
+}
