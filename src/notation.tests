@@ -1,3 +1,7 @@
+import random
+import ./beats { ticks_per_beat }
+import ./drawn { DrawnNote, draw_score }
+
 const parts = "part S: Soprano, treble\npart T: Tenor, treble8vb\n"
 
 // Lists each note's measure, part, sounding pitch, and beats from the start of the piece.
@@ -71,4 +75,27 @@ test "a bare CR can't hide a line of music" {
   above = each("// the tenors enter", "title Ave")
   expect refusal("measure 1\nS: C5\n{above}\rT: C7") == "line 5: a CR isn't followed by an LF"
   expect notes_of("measure 1\r\r\nS: C5\r") == ["1 S C5 0..1"]
+}
+
+fn twelfths(ticks: Size) -> Int {
+  expect ticks * 12 % ticks_per_beat == 0
+  ticks * 12 / ticks_per_beat
+}
+
+test "a drawn piece is read back note for note" (seed: u64) {
+  var rng = random.new(seed)
+  piece = draw_score(edit rng)
+  expect piece.notes == parse(piece.text).notes.map(note => DrawnNote {
+    part_name: note.part_name,
+    section: note.section.key,
+    written: "{note.written}",
+    clef: note.clef.name,
+    sounding: "{note.sounding()}",
+    height: note.height(),
+    is_optional: note.is_optional,
+    measure: note.measure,
+    offset: twelfths(note.offset),
+    start: twelfths(note.start),
+    end: twelfths(note.end),
+  })
 }

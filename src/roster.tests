@@ -1,3 +1,6 @@
+import random
+import ./drawn { DrawnSinger, draw_roster }
+
 const header = "name,section,lowest,highest,available\n"
 
 fn refusal(text: Str) -> Text {
@@ -51,4 +54,18 @@ test "a roster needs its columns and a singer" {
   expect refusal("").starts_with(`there's no "name" column`)
   expect refusal("name,section,lowest,highest\nAnn,Soprano,C4,A5")
     .starts_with(`there's no "available" column`)
+}
+
+test "a drawn choir is read back singer for singer" (seed: u64) {
+  var rng = random.new(seed)
+  choir = draw_roster(edit rng)
+  found = parse(choir.text).singers.map(singer => DrawnSinger {
+    name: singer.name,
+    section: singer.section.key,
+    lowest: singer.lowest.height(),
+    highest: singer.highest.height(),
+    is_available: singer.is_available,
+  })
+
+  expect found == choir.singers.sorted_by(singer => singer.highest)
 }
