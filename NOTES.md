@@ -20,7 +20,7 @@
 ## Other rules
 - When notes compete for singers, the one that starts first is covered, and then the one that's
   written first. A note that can't have the minimum gets only the singers who are left over, so it
-  never spoils one that can.
+  never spoils one that can. Leftover singers go to such notes in the same order.
 - A note's count is the voices that it has for its whole length. A singer who's free for only part
   of a short required note, and so can't raise its count, may count toward an optional one.
 - Tied notes are one note, which is listed under the measure where it starts. Both ends of a tie are

@@ -1,5 +1,9 @@
 // These tests run the real main on a simulated machine.
+import random
 import server/scenarios { CommandResult, run_command, start_command, write_file }
+import ./drawn { DrawnNote, DrawnSinger, draw_roster, draw_score }
+import ./model
+import ./samples { SmallMinimum }
 
 const hymn: [u8] = embed "../examples/evening-hymn.score"
 const choir_csv: [u8] = embed "../examples/choir.csv"
@@ -123,5 +127,89 @@ test "an optional note gets no caution" with scenarios {
   with_tool(() => {
     expect run_command("hymn choir").stdout
       .ends_with("available\n\nPASS: every required note has enough voices.\n")
+  })
+}
+
+data Drawn { notes: List<DrawnNote>, singers: List<DrawnSinger> }
+
+// Writes a drawn piece and choir to the files `score` and `roster`.
+fn write_drawn(edit rng: random.Rng) -> Drawn {
+  piece = draw_score(edit rng)
+  choir = draw_roster(edit rng)
+  write_file("score", piece.text)
+  write_file("roster", choir.text)
+  Drawn { notes: piece.notes, singers: choir.singers }
+}
+
+// Reads the cells of a table in the report. A row belongs to the nearest measure above it.
+fn table_rows(stdout: Str, title: Str) -> List<List<Text>> {
+  below = stdout.cut_text("\n{title}:\n").1 else return []
+  var rows = List<List<Text>>(), measure = ""
+  for line in below.cut_text("\n\n").0.lines() {
+    var cells =
+      line.split_text("  ").filter(cell => not cell.is_blank()).map(cell => copy cell.trim())
+    if cells[0].starts_with("Measure") { measure = cells.remove(0) }
+    cells.insert(0, measure)
+    rows.push(cells)
+  }
+
+  rows
+}
+
+// The cells that say which note a row is about.
+fn note_cells(note: DrawnNote) -> List<Text> {
+  fractions = " +1/12 +1/6 +1/4 +1/3 +5/12 +1/2 +7/12 +2/3 +3/4 +5/6 +11/12".split(' ').list()
+  written = if note.written == note.sounding { "" } else { " (written {note.written})" }
+  [
+    "Measure {note.measure}",
+    "beat {1 + note.offset / 12}{fractions[note.offset % 12]}",
+    note.part_name,
+    note.sounding + written,
+  ]
+}
+
+fn Drawn.expect_shortages(self, rows: [List<Text>], short: [Int], voices: [Int], minimum: Int) {
+  expect rows.map(row => copy row[..5])
+    == short.map(index => note_cells(@notes[index]) + ["{voices[index]} of {minimum}"])
+  for position, index in short {
+    suited = @singers.filter(singer => model.suits(singer, @notes[index]))
+    absent = suited.filter(singer => not singer.is_available).map(singer => singer.name).sorted()
+    (reason, unavailable) = rows[position][5].cut_text("; unavailable: ")
+    (in_range, rivals) = reason.cut_text(", shared with ")
+    expect in_range == "{suited.size - absent.size} in range"
+    expect (rivals is not none) == (suited.size - absent.size > voices[index])
+    expect (unavailable else "") == absent.join(", ")
+  }
+}
+
+fn Drawn.expect_report(self, ran: CommandResult, minimum: Int) {
+  voices = model.count_voices(@notes, @singers, minimum)
+  short = List.filled_by(voices.size, index => Int(index)).filter(index => voices[index] < minimum)
+  required = short.filter(index => not @notes[index].is_optional)
+  optional = short.filter(index => @notes[index].is_optional)
+  for (kind, listed) in [("Required", required), ("Optional", optional)] {
+    rows = table_rows(ran.stdout, "{kind} notes that lack voices")
+    @expect_shortages(rows, listed, voices, minimum)
+  }
+
+  expect ran.stderr == ""
+  last_line = ran.stdout.lines().last() else ""
+  if model.passes(@notes, @singers, minimum) {
+    expect ran.exit_code == 0 and last_line == "PASS: every required note has enough voices."
+  } else {
+    notes = required.size.with_noun("required note")
+    measures = Set.of(required.map(index => @notes[index].measure)).size.with_noun("measure")
+    expect ran.exit_code == 1 and last_line == "FAIL: too few voices for {notes} in {measures}."
+  }
+}
+
+test "the report on a drawn piece agrees with a plain checker" (seed: u64, minimum: SmallMinimum)
+    with scenarios {
+  with_tool(() => {
+    var rng = random.new(seed)
+    for flag in ["", " --assign"] {
+      input = write_drawn(edit rng)
+      input.expect_report(run_command("score roster -m {minimum}{flag}"), minimum)
+    }
   })
 }
