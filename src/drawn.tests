@@ -218,7 +218,8 @@ pub fn draw_roster(edit rng: Rng) -> DrawnRoster {
   header = ["name", "section", "lowest", "highest", "available", "phone"]
   separator = pick(edit rng, [",", ";", "\t"])
   var text = columns.map(column => retyped(edit rng, header[column])).join(separator)
-  for number in 0..1 + rng.below(12) {
+  most = pick(edit rng, [8, 20, 50])
+  for number in 0..=rng.below(most) {
     lowest = pick(edit rng, [40, 58, 58, 59, 60, 62])
     singer = DrawnSinger {
       name: "Zoë {number}",

@@ -213,3 +213,81 @@ test "the report on a drawn piece agrees with a plain checker" (seed: u64, minim
     }
   })
 }
+
+fn Drawn.suggested_names(self, stdout: Str, voices: [Int]) -> List<List<Text>> {
+  rows = table_rows(stdout, "Suggested singers")
+  expect rows.map(row => copy row[..4]) == @notes.map(note_cells)
+
+  var all_names = List<List<Text>>()
+  for index, row in rows {
+    (listed, open) = row[4].cut_text(" (")
+    names = listed.split_text(", ").filter(name => name != "nobody").map(name => copy name)
+    unplaced = voices[index] - names.size
+    expect unplaced >= 0
+      and (open else "") == if unplaced > 0 { "{unplaced} left open)" } else { "" }
+    all_names.push(names)
+  }
+
+  all_names
+}
+
+fn Drawn.expect_singable(self, names: [List<Text>], voices: [Int], minimum: Int) {
+  var busy = Set<(Text, Int)>()
+  for index, note in @notes {
+    for name in names[index] {
+      expect @singers.any(
+        each => each.name == name and each.is_available and model.suits(each, note)
+      )
+      for moment in note.start..note.end { expect busy.add((name, moment)) }
+    }
+  }
+
+  // While a note is left open, those of a lower rank that overlap it get nobody.
+  ranks = List.filled_by(@notes.size, index => if @notes[index].is_optional {
+    0
+  } else if voices[index] < minimum {
+    1
+  } else {
+    2
+  })
+
+  for index, note in @notes {
+    if names[index].size == voices[index] { continue }
+    for other, rival in @notes {
+      if rival.section != note.section or not model.overlap(note, rival) { continue }
+      expect ranks[other] >= ranks[index] or names[other].is_empty()
+    }
+  }
+}
+
+fn Drawn.expect_cautions(self, stdout: Str, names: [List<Text>], voices: [Int], minimum: Int) {
+  var cautions = List<List<Text>>()
+  for index, note in @notes {
+    if not note.is_optional and names[index].size < minimum == voices[index] {
+      cautions.push(note_cells(note) + ["found {names[index].size} of {minimum} without a trade"])
+    }
+  }
+
+  title = "Covered, but singers may have to trade places during a held note"
+  expect table_rows(stdout, title) == cautions
+}
+
+test "the suggestions for a drawn piece can be sung, and a gap in a covered note gets a caution" (
+  seed: u64,
+  minimum: SmallMinimum,
+) with scenarios {
+  with_tool(() => {
+    var rng = random.new(seed)
+
+    // Only about one piece in a hundred has such a gap.
+    for _ in 0..5 {
+      input = write_drawn(edit rng)
+      voices = model.count_voices(input.notes, input.singers, minimum)
+      stdout = run_command("score roster -m {minimum} --assign").stdout
+      names = input.suggested_names(stdout, voices)
+      input.expect_singable(names, voices, minimum)
+      input.expect_cautions(stdout, names, voices, minimum)
+      input.expect_cautions(run_command("score roster -m {minimum}").stdout, names, voices, minimum)
+    }
+  })
+}

@@ -7,24 +7,22 @@ pub fn suits(singer: DrawnSinger, note: DrawnNote) -> Bool {
 
 pub fn overlap(a: DrawnNote, b: DrawnNote) -> Bool { a.start < b.end and b.start < a.end }
 
-// Tries every way to give each seat a singer of its own.
-fn can_fill(seats: [DrawnNote], edit singers: List<DrawnSinger>) -> Bool {
-  if seats.size > singers.count(singer => singer.is_available) { return false }
-  seat = seats.first() else return true
-  for index in 0..singers.size {
-    if not singers[index].is_available or not suits(singers[index], seat) { continue }
-    singers[index].is_available = false
-    works = can_fill(seats[1..], edit singers)
-    singers[index].is_available = true
-    if works { return true }
+// By Hall's theorem, each seat can have a singer of its own unless the seats on some set of pitches
+// outnumber those who can take any of them.
+fn can_fill(seats: [DrawnNote], singers: [DrawnSinger]) -> Bool {
+  var groups: List<List<DrawnNote>> = [[]]
+  for _, unison in seats.group_by(seat => seat.height) {
+    groups += groups.map(group => group + unison)
   }
 
-  false
+  groups.all(group => {
+    able = singers.count(singer => singer.is_available and group.any(seat => suits(singer, seat)))
+    group.size <= able
+  })
 }
 
 // Whether a note's section can give every note its voices, at each moment that this one sounds.
 fn fits(note: DrawnNote, notes: [DrawnNote], voices: [Int], singers: [DrawnSinger]) -> Bool {
-  var members = singers.filter(singer => singer.section == note.section)
   var tried = List<DrawnNote>()
   for moment in note.start..note.end {
     var seats = List<DrawnNote>()
@@ -34,7 +32,7 @@ fn fits(note: DrawnNote, notes: [DrawnNote], voices: [Int], singers: [DrawnSinge
       }
     }
 
-    if seats != tried and not can_fill(seats, edit members) { return false }
+    if seats != tried and not can_fill(seats, singers) { return false }
     tried = seats
   }
 
