@@ -88,6 +88,12 @@ spec fn is_outranked(index: Int, piece: Score, choir: Choir, voices: [Size], min
   }
 }
 
+spec fn is_rising(indexes: [Size], piece: Score) -> Bool {
+  every later, index in indexes {
+    index < piece.notes.size and every earlier in 0..later { indexes[earlier] < index }
+  }
+}
+
 pub fn assess(piece: Score, choir: Choir, minimum: Minimum) -> Coverage {
   claim result.passes() == can_cover(piece, choir, minimum)
 
@@ -98,6 +104,9 @@ pub fn assess(piece: Score, choir: Choir, minimum: Minimum) -> Coverage {
     result.short_required.has(index) == (result.voices[index] < minimum and not note.is_optional)
       and result.short_optional.has(index) == (result.voices[index] < minimum and note.is_optional)
   }
+
+  // No note is listed twice, and each list is in the order of the piece.
+  claim is_rising(result.short_required, piece) and is_rising(result.short_optional, piece)
 
   // A short required note could only gain a voice from another required note. So no optional note
   // has a voice that it needs.
@@ -142,6 +151,7 @@ pub fn assess(piece: Score, choir: Choir, minimum: Minimum) -> Coverage {
 
 fn short_notes(piece: Score, voices: [Size], minimum: Minimum, is_optional: Bool) -> List<Size> {
   proved require voices.size == piece.notes.size
+  claim is_rising(result, piece)
   claim every index in result {
     index < voices.size
       and voices[index] < minimum

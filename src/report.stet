@@ -1,4 +1,6 @@
 // Words a piece's coverage for the director.
+part rules/report
+
 import printf
 import unicode
 import ./assignments
@@ -11,6 +13,10 @@ import ./singers { Choir, Section, Singer }
 pub data Report { piece: Score, choir: Choir, coverage: Coverage }
 
 pub fn Report.render(self, with_assignments: Bool) -> Text {
+  claim has_table(result, "Required", @piece, @coverage.short_required)
+  claim has_table(result, "Optional", @piece, @coverage.short_optional)
+  claim ends_with_verdict(result, @coverage.short_required.size)
+
   // The cautions are only about covered notes, which are much the quickest to assign.
   down_to: assignments.Priority = if with_assignments { :optional } else { :covered }
   assigned = assignments.suggest(@piece, @choir, @coverage, down_to)
@@ -56,9 +62,15 @@ fn Report.attendance(self, section: Section) -> Text {
 
 // Lists some notes in a table, with `details` after each. It's empty if there are none.
 fn Report.by_measure(self, title: Str, indexes: [Size], details: fn(Size) -> List<Text>) -> Text {
+  claim if not indexes.is_empty() { is_table(result, title, @piece, indexes) }
+  claim if indexes.is_empty() { result == "" }
+
   if indexes.is_empty() { return "" }
   var rows = List<List<Text>>(), measure: Size? = none
-  for index in indexes {
+  for done, index in indexes {
+    invariant lists(rows, @piece, indexes[..done])
+    invariant if measure is some(number) { last_heading(rows) == "  Measure {number}" }
+
     note = @piece.notes[index]
     cells: List<Text> = [
       if measure == note.measure { "" } else { "  Measure {note.measure}" },
@@ -74,11 +86,15 @@ fn Report.by_measure(self, title: Str, indexes: [Size], details: fn(Size) -> Lis
 }
 
 fn pitch_text(note: Note) -> Text {
+  claim result.starts_with(note.sounding().spelling())
+
   sounding = note.sounding()
   if sounding == note.written { "{sounding}" } else { "{sounding} (written {note.written})" }
 }
 
 fn Report.shortages(self, kind: Str, indexes: [Size]) -> Text {
+  claim indexes.is_empty() or is_table(result, kind + " notes that lack voices", @piece, indexes)
+
   @by_measure("{kind} notes that lack voices", indexes, index => @shortage(index))
 }
 
@@ -140,6 +156,8 @@ fn Report.cautions(self, assigned: [List<Size>]) -> Text {
 fn names(singers: [Singer]) -> Text { singers.map(singer => singer.name).sorted().join(", ") }
 
 fn Report.verdict(self) -> Text {
+  claim is_verdict(result, @coverage.short_required.size)
+
   if @coverage.passes() { return "PASS: every required note has enough voices.\n" }
   short = @coverage.short_required
   measures = Set.of(short.map(index => @piece.notes[index].measure))

@@ -1,0 +1,49 @@
+// What the report has to say, for the claims on `render` and `main`.
+part of report
+
+// Whether the report has a table of these short notes, unless there are none.
+pub spec fn has_table(report: [u8], kind: [u8], piece: Score, indexes: [Size]) -> Bool {
+  indexes.is_empty() or any block: Text {
+    report.contains(block) and is_table(block, kind + " notes that lack voices", piece, indexes)
+  }
+}
+
+spec fn is_table(block: [u8], title: [u8], piece: Score, indexes: [Size]) -> Bool {
+  any rows: List<List<Text>> {
+    lists(rows, piece, indexes)
+      and unicode.format_table(rows, []) returns _
+      and block == title + ":\n" + unicode.format_table(rows, [])
+  }
+}
+
+// Whether each note has a row, under its own measure, with its part and the pitch that sounds.
+spec fn lists(rows: [List<Text>], piece: Score, indexes: [Size]) -> Bool {
+  rows.size == indexes.size and every at, row in rows {
+    piece.notes.get(indexes[at]) is some(note)
+      and last_heading(rows[..at + 1]) == "  Measure {note.measure}"
+      and row.size >= 4
+      and row[2] == note.part_name
+      and row[3].starts_with(note.sounding().spelling())
+  }
+}
+
+// A row whose first cell is blank belongs to the measure above it.
+spec fn last_heading(rows: [List<Text>]) -> [u8] {
+  row = rows.last() else return []
+  if row.size > 0 and row[0] != "" { row[0].bytes } else { last_heading(rows[..rows.size - 1]) }
+}
+
+// Whether the last line gives the verdict on a piece with this many short required notes.
+pub spec fn ends_with_verdict(report: [u8], short: Int) -> Bool {
+  any line: Text { report.ends_with("\n" + line) and is_verdict(line, short) }
+}
+
+spec fn is_verdict(line: [u8], short: Int) -> Bool {
+  if short == 0 {
+    return line == "PASS: every required note has enough voices.\n"
+  }
+
+  line.starts_with("FAIL: too few voices for " + decimal_with_commas(short) + " required note")
+    and line.ends_with("\n")
+    and not line[..line.size - 1].has('\n')
+}
