@@ -2,7 +2,7 @@
 import cli
 import io
 import system
-import ./coverage { Minimum }
+import ./coverage { Minimum, can_cover }
 import ./mistakes { Mistake }
 import ./notation
 import ./report { Report }
@@ -30,6 +30,28 @@ fn load<T: Owned>(file: cli.File, parse: fn(Str) -> T fails Mistake) -> T {
 
 // Prints the report, and returns whether the piece passes.
 fn run(options: Options) -> Bool {
+  // The two files that were named are the ones that are checked, with the minimum that was set.
+  claim before notation.parse(text) {
+    last io.read_text(path, _) returned contents
+      and path == options.score.path()
+      and text == contents
+  }
+
+  claim before roster.parse(text) {
+    last io.read_text(path, _) returned contents
+      and path == options.roster.path()
+      and text == contents
+  }
+
+  // The verdict is exact, and all of the report is printed.
+  claim if succeeds {
+    last notation.parse returned piece
+      and last roster.parse returned choir
+      and result == can_cover(piece, choir, options.minimum)
+      and io.printed() is some(output)
+      and report.is_report(output, piece, choir, options.minimum)
+  }
+
   piece = load(options.score, notation.parse)
   choir = load(options.roster, roster.parse)
   findings = Report { coverage: coverage.assess(piece, choir, options.minimum), piece, choir }
@@ -41,6 +63,17 @@ fn run(options: Options) -> Bool {
 }
 
 fn main() -> u8 {
+  // The exit code is the verdict on what the command line names, and nothing else is printed.
+  claim before run(given) {
+    last cli.read<Options>(_, _, _, _, _) returned typed and given == typed
+  }
+
+  claim after cli.read<Options>(_, _, _, _, _) returned _ { run.calls.size == 1 }
+  claim if run returned true { result == 0 }
+  claim if run returned false { result == 1 }
+  claim if run failed _ { result == 2 }
+  claim never uses Stdout except [run, cli.read, cli.report]
+
   options = cli.read<Options>("rangecheck") catch e { return cli.report(e) }
   passes = run(options) catch e {
     return io.report(2, "rangecheck: {system.unquoted_line(e.message)}")

@@ -5,7 +5,7 @@ import printf
 import unicode
 import ./assignments
 import ./beats { beats_text, ticks_per_beat }
-import ./coverage { Coverage }
+import ./coverage { Coverage, Minimum, assess }
 import ./division { can_sing }
 import ./score { Note, Score }
 import ./singers { Choir, Section, Singer }

@@ -1,8 +1,17 @@
 // What the report has to say, for the claims on `render` and `main`.
 part of report
 
+// Whether `output` lists the piece's short notes, and ends with its verdict.
+pub spec fn is_report(output: [u8], piece: Score, choir: Choir, minimum: Minimum) -> Bool {
+  if not (assess(piece, choir, minimum) returns _) { return false }
+  counts = assess(piece, choir, minimum)
+  has_table(output, "Required", piece, counts.short_required)
+    and has_table(output, "Optional", piece, counts.short_optional)
+    and ends_with_verdict(output, counts.short_required.size)
+}
+
 // Whether the report has a table of these short notes, unless there are none.
-pub spec fn has_table(report: [u8], kind: [u8], piece: Score, indexes: [Size]) -> Bool {
+spec fn has_table(report: [u8], kind: [u8], piece: Score, indexes: [Size]) -> Bool {
   indexes.is_empty() or any block: Text {
     report.contains(block) and is_table(block, kind + " notes that lack voices", piece, indexes)
   }
@@ -34,7 +43,7 @@ spec fn last_heading(rows: [List<Text>]) -> [u8] {
 }
 
 // Whether the last line gives the verdict on a piece with this many short required notes.
-pub spec fn ends_with_verdict(report: [u8], short: Int) -> Bool {
+spec fn ends_with_verdict(report: [u8], short: Int) -> Bool {
   any line: Text { report.ends_with("\n" + line) and is_verdict(line, short) }
 }
 
