@@ -1,5 +1,7 @@
 // Reads the music of one part in one measure, such as `C5 r:1/2 [E5 C5~ G5?]:1.5 clef=bass`.
-import ./beats { parse_length, ticks_per_beat }
+part rules/events
+
+import ./beats { parse_length, spells_length, ticks_per_beat }
 import ./mistakes { mistake }
 import ./pitch { Clef, WrittenPitch, parse_pitch }
 
@@ -9,8 +11,20 @@ pub data Notehead { written: WrittenPitch, is_optional: Bool, is_tied: Bool }
 pub type Event = chord(heads: List<Notehead>, ticks: Size) | clef_change(Clef)
 
 pub fn parse_events(music: Str) -> List<Event> {
+  claim if succeeds {
+    spells_music(music, result) and result.all(event => is_singable(event))
+  }
+
   var events = List<Event>(), token = ""
+  spec words = music.word_list()
+  spec var done = 0
   for word in music.words() {
+    invariant 0 <= done <= words.size and _rest.remaining() == words[done..]
+    invariant tokens_of(words[..done]).open == token
+    invariant spells_events(tokens_of(words[..done]).whole, events)
+    invariant events.all(event => is_singable(event))
+
+    spec done += 1
     token += word
     if token.starts_with("[") and not word.has(']') {
       token += " "
@@ -25,12 +39,16 @@ pub fn parse_events(music: Str) -> List<Event> {
 }
 
 pub fn parse_clef(name: Str) -> Clef {
+  claim if succeeds { name == result.name }
+
   Clef.from_name(name) else fail mistake(
     "\"{name}\" isn't a clef; use one of {Clef.all.map(clef => clef.name).join(", ")}"
   )
 }
 
 fn parse_event(token: Str) -> Event {
+  claim if succeeds { spells_event(token, result) and is_singable(result) }
+
   if token.strip_prefix("clef=") is some(name) { return :clef_change(parse_clef(name)) }
 
   (untied, is_tied) = cut_mark(token, "~")
@@ -50,8 +68,16 @@ fn read_length(beats: Str) -> Size {
 }
 
 fn parse_noteheads(text: Str, are_all_tied: Bool) -> List<Notehead> {
+  claim if succeeds {
+    spells_heads(text.word_list(), result, are_all_tied) and are_distinct(result)
+  }
+
   var heads = List<Notehead>()
+  spec words = text.word_list()
   for word in text.words() {
+    invariant heads.size <= words.size and _rest.remaining() == words[heads.size..]
+    invariant spells_heads(words[..heads.size], heads, are_all_tied) and are_distinct(heads)
+
     (untied, is_tied) = cut_mark(word, "~")
     (name, is_optional) = cut_mark(untied, "?")
     written = parse_pitch(name) else fail mistake("\"{word}\" isn't a note such as C4, F#5 or Bb2")
