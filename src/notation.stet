@@ -1,9 +1,11 @@
 // Reads a score in the notation that README.md describes.
+part rules/notation, proofs/notation
+
 import unicode
 import ./beats { beats_text, parse_whole }
-import ./events { Notehead, parse_clef, parse_events }
+import ./events { Event, Notehead, are_distinct, parse_clef, parse_events, spells_music }
 import ./mistakes { Mistake, mistake }
-import ./pitch { Clef }
+import ./pitch { Clef, WrittenPitch }
 import ./score { Note, Score }
 import ./singers { Section }
 
@@ -23,11 +25,22 @@ type Reader {
   parts: Map<Text, Part> = Map(),
   measure: Measure? = none,
   notes: List<Note> = [],
+  statements: ProofOnly<List<Statement>> = proof_only([]),
 }
 
 pub fn parse(text: Str) -> Score {
+  claim if succeeds {
+    any statements: List<Statement> {
+      spells_lines(text.trim_prefix("\u{feff}").lines(), statements)
+        and is_reading_of(result, statements)
+    }
+  }
+
   var reader = Reader {}
-  for index, line in text.trim_prefix("\u{feff}").lines() {
+  lines = text.trim_prefix("\u{feff}").lines()
+  for index, line in lines {
+    invariant reader.is_faithful() and spells_lines(lines[..index], reader.statements)
+
     reader.line = index + 1
 
     // An editor may show a line break there, and a comment or a title would hide what follows it.
@@ -49,10 +62,20 @@ pub fn parse(text: Str) -> Score {
 }
 
 fn Reader.read_line(edit self, line: Str) {
-  keyword = line.words().first() else return
+  proved require @is_faithful()
+  claim if succeeds { @follows(old self) and spells_line(line, @latest()) }
+
+  keyword = line.words().first() else {
+    @statements = proof_only(@statements + [:no_music])
+    return
+  }
+
   rest = line.trim_prefix(keyword).trim()
   match keyword {
-    "title" => @title = rest
+    "title" => {
+      @title = rest
+      @statements = proof_only(@statements + [:no_music])
+    }
     "part" => @declare_part(rest)
     "measure" => @begin_measure(rest)
     else => {
@@ -65,6 +88,11 @@ fn Reader.read_line(edit self, line: Str) {
 }
 
 fn Reader.declare_part(edit self, declaration: Str) {
+  proved require @is_faithful()
+  claim if succeeds {
+    @follows(old self) and spells_declaration(declaration, @latest())
+  }
+
   misshapen = mistake("expected a name, a section and a clef, as in \"part T: Tenor, treble8vb\"")
   (label, some(details)) = declaration.cut(':') else fail misshapen
   (section, some(clef)) = details.cut_last(',') else fail misshapen
@@ -74,10 +102,17 @@ fn Reader.declare_part(edit self, declaration: Str) {
 
   // Such a part's music would be read as the piece's title, and go unchecked.
   if name.words().first() == "title" { fail mistake("a part's name can't begin with \"title\"") }
-  @parts[name] = Part { name, section: Section(section.trim()), clef: parse_clef(clef.trim()) }
+  voice = Part { name, section: Section(section.trim()), clef: parse_clef(clef.trim()) }
+  @statements = proof_only(@statements + [:declaration(name, voice.section.name, voice.clef)])
+  @parts[name] = voice
 }
 
 fn Reader.begin_measure(edit self, digits: Str) {
+  proved require @is_faithful()
+  claim if succeeds {
+    @follows(old self) and @latest() is :barline(given) and given == value_of_digits(digits, 10)
+  }
+
   number = parse_whole(digits) else fail mistake("\"{digits}\" isn't a measure's number")
   var start: Size = 0
   if @measure is some(previous) {
@@ -90,26 +125,55 @@ fn Reader.begin_measure(edit self, digits: Str) {
   }
 
   @measure = Measure { number, start }
+  @statements = proof_only(@statements + [:barline(number)])
 }
 
 fn Reader.read_music(edit self, name: Str, music: Str) {
+  proved require @is_faithful()
+  claim if succeeds {
+    @follows(old self)
+      and @latest() is :music(singing, sung)
+      and singing == name
+      and spells_music(music, sung)
+  }
+
+  spec above = sheet_of(@statements)
   edit voice = @parts.get(name) else fail mistake("there's no part called {name}")
   edit measure = @measure else fail mistake("music has to follow a line such as \"measure 1\"")
   if not measure.parts.add(name) { fail mistake("measure {measure.number} has {name} twice") }
 
   var at = measure.start
-  for event in parse_events(music) {
+  events = parse_events(music)
+  for done, event in events {
+    spec sheet = with_music(above, name, events[..done])
+
+    invariant sheet.measure == measure.number
+      and sheet.barline == measure.start
+      and sheet.now == at >= measure.start
+    invariant voice.name == name and sheet.staves.get(name) == voice.staff()
+    invariant every other: Text {
+      other == name or sheet.staves.get(other) == above.staves.get(other)
+    }
+
+    invariant has_notes(@notes, joined(sheet.heads))
+      and has_ties(name, voice.ties, joined(sheet.heads))
+    invariant only_changes(name, joined(above.heads), joined(sheet.heads))
+
     match event {
       :clef_change(clef) => voice.clef = clef
       :chord(heads, ticks) => {
         end = advance(at, ticks)
-        voice.add_chord(edit @notes, heads, Place { line: @line, measure, start: at, end })
+        place = Place { line: @line, measure, start: at, end }
+        prove with_music(above, name, events[..done + 1]).heads
+          == sheet.heads + voice.written_chord(heads, place)
+        voice.add_chord(edit @notes, heads, place, proof_only(sheet.heads))
         at = end
       }
     }
   }
 
   measure.set_length(name, at - measure.start)
+  @statements = proof_only(@statements + [:music(name, events)])
 }
 
 // Parts that disagree would put notes at the wrong moments, so a measure has just one length.
@@ -124,19 +188,51 @@ fn Measure.set_length(edit self, part_name: Str, length: Size) {
 }
 
 // Lengthens the notes that are tied into the chord, and adds the rest of it as new notes.
-fn Part.add_chord(edit self, edit notes: List<Note>, heads: [Notehead], place: Place) {
+fn Part.add_chord(
+  edit self,
+  edit notes: List<Note>,
+  heads: [Notehead],
+  place: Place,
+  above: ProofOnly<List<Written>>,
+) {
+  proved require are_distinct(heads) and place.start < place.end
+  proved require has_notes(notes, joined(above)) and has_ties(@name, @ties, joined(above))
+  spec chord = (old self).written_chord(heads, place)
+  claim self == Part { ..old self, ties: @ties }
+  claim if succeeds {
+    has_notes(notes, joined(above + chord))
+      and has_ties(@name, @ties, joined(above + chord))
+      and only_changes(@name, joined(above), joined(above + chord))
+  }
+
+  prove is_chord(@name, chord)
   var waiting = replace(edit @ties, [])
-  for head in heads {
+  for done, head in heads {
+    spec held = joined(above + chord[..done])
+
+    invariant has_notes(notes, held) and only_changes(@name, joined(above), held)
+    invariant is_mid_chord(@name, waiting, @ties, held, chord, done)
+
+    prove joined(above + chord[..done + 1]) == with_head(held, chord[done])
     note = @note(head, place)
     var index = notes.size
     if waiting.find_where(tie => continues(notes[tie.note], note)) is some(found) {
-      index = waiting.remove(found).note
+      index = waiting[found].note
       if notes[index].is_optional != note.is_optional {
         fail mistake("the tied {note.written} has to be optional at both ends, or at neither")
       }
 
+      prove is_tied_into(held[index], chord[done])
+      proof lengthens(@name, waiting, @ties, held, chord, done, found, Tie {
+        note: index,
+        line: place.line,
+      })
+
+      _ = waiting.remove(found)
       notes[index].end = note.end
     } else {
+      prove every tie in waiting { not is_tied_into(held[tie.note], chord[done]) }
+      proof adds(@name, waiting, @ties, held, chord, done, Tie { note: index, line: place.line })
       notes.push(note)
     }
 
