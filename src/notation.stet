@@ -25,14 +25,17 @@ type Reader {
   parts: Map<Text, Part> = Map(),
   measure: Measure? = none,
   notes: List<Note> = [],
-  statements: ProofOnly<List<Statement>> = proof_only([]),
+  statements: ProofOnly<List<Statement>> = proof_only([]),  // one for each line so far
 }
 
 pub fn parse(text: Str) -> Score {
+  // The piece has just the notes that are written, each in its place. That a valid score is
+  // accepted, and a faulty one refused, is only tested.
   claim if succeeds {
     any statements: List<Statement> {
       spells_lines(text.trim_prefix("\u{feff}").lines(), statements)
         and is_reading_of(result, statements)
+        and misses_nothing(result, statements)
     }
   }
 
@@ -58,7 +61,10 @@ pub fn parse(text: Str) -> Score {
   }
 
   if reader.notes.is_empty() { fail mistake("the score has no notes") }
-  Score(reader.title, reader.notes)
+  spec finished = reader
+  piece = Score(reader.title, reader.notes)
+  proof reading_is_complete(finished, piece)
+  piece
 }
 
 fn Reader.read_line(edit self, line: Str) {

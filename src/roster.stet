@@ -7,7 +7,15 @@ import ./singers { Choir, Section, Singer, name_key }
 
 const columns: List<Text> = ["name", "section", "lowest", "highest", "available"]
 
+spec fn are_different_people(singers: [Singer]) -> Bool {
+  every later in 0..singers.size, earlier in 0..later {
+    name_key(singers[earlier].name) != name_key(singers[later].name)
+  }
+}
+
 pub fn parse(text: Str) -> Choir {
+  claim if succeeds { are_different_people(result.singers) }
+
   listed = read_singers(text) catch csv.ParseError(e) {
     fail Mistake { message: "{e.kind.message()}", line: e.line }
   }
@@ -17,6 +25,8 @@ pub fn parse(text: Str) -> Choir {
 }
 
 fn read_singers(text: Str) -> List<Singer> {
+  claim if succeeds { are_different_people(result) }
+
   var rows = csv.named_reader(text, csv.guess_separator(text))
   rows.rename_columns(name_key)
   if columns.first_where(column => not rows.names.has(column)) is some(missing) {
@@ -25,6 +35,9 @@ fn read_singers(text: Str) -> List<Singer> {
 
   var listed = List<Singer>(), names = Set<Text>()
   while rows.next() {
+    invariant are_different_people(listed)
+      and every each in listed { names.has(name_key(each.name)) }
+
     if rows.row.all(each => each.is_blank()) { continue }
     singer = read_singer(rows) catch e { fail Mistake { ..e, line: rows.line } }
 

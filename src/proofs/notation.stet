@@ -195,3 +195,40 @@ proof fn adds(
 
   prove if head.is_tied { has_tie(with_tie(ties, tie, head), tie.note) }
 }
+
+spec fn run_forward(notes: [Written]) -> Bool {
+  every note in notes { note.start <= note.end }
+}
+
+proof fn joining_loses_nothing(heads: [Written]) {
+  require run_forward(heads)
+  claim run_forward(joined(heads))
+  claim every head in heads {
+    any note in joined(heads) { is_within(head, note) }
+  }
+
+  last = heads.last() else return
+  earlier = heads[..heads.size - 1]
+  joining_loses_nothing(earlier)
+  prove every at, note in joined(earlier) {
+    at < joined(heads).size and is_within(note, joined(heads)[at])
+  }
+
+  prove any note in joined(heads) { is_within(last, note) }
+}
+
+proof fn reading_is_complete(reader: Reader, piece: Score) {
+  require reader.is_faithful() and every _, each in reader.parts { each.ties.is_empty() }
+  require is_permutation(piece.notes, reader.notes) and piece.keeps_order_of(reader.notes)
+  claim is_reading_of(piece, reader.statements) and misses_nothing(piece, reader.statements)
+
+  heads = sheet_of(reader.statements).heads
+  joining_loses_nothing(heads)
+
+  // With no tie left hanging, the reader's notes are the joined noteheads.
+  prove every note in joined(heads) { not note.is_tied }
+  prove reader.notes.map(note => as_written(note, is_tied: false)) == joined(heads)
+  prove every held in joined(heads) {
+    any note in piece.notes { as_written(note, is_tied: false) == held }
+  }
+}

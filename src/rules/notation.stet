@@ -9,6 +9,17 @@ spec fn is_reading_of(piece: Score, statements: [Statement]) -> Bool {
   }
 }
 
+// However ties are joined, each notehead is part of a note that sounds for all of its length.
+spec fn misses_nothing(piece: Score, statements: [Statement]) -> Bool {
+  every head in sheet_of(statements).heads {
+    any note in piece.notes { is_within(head, as_written(note, is_tied: false)) }
+  }
+}
+
+spec fn is_within(head: Written, note: Written) -> Bool {
+  is_same_voice(head, note) and note.start <= head.start and head.end <= note.end
+}
+
 // ## What each line says
 
 type Statement =
@@ -90,6 +101,8 @@ spec data Sheet {
 }
 
 spec fn sheet_of(statements: [Statement]) -> Sheet {
+  claim run_forward(result.heads)
+
   last = statements.last()
     else return Sheet { staves: SpecMap<Text, Staff>(), measure: 0, barline: 0, now: 0, heads: [] }
   sheet = sheet_of(statements[..statements.size - 1])
@@ -106,6 +119,8 @@ spec fn sheet_of(statements: [Statement]) -> Sheet {
 
 // Each line of music starts at the barline.
 spec fn with_music(above: Sheet, name: Text, events: [Event]) -> Sheet {
+  claim if run_forward(above.heads) { run_forward(result.heads) }
+
   last = events.last() else return Sheet { ..above, now: above.barline }
   sheet = with_music(above, name, events[..events.size - 1])
   staff = sheet.staves.get(name) else return sheet
