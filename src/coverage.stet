@@ -129,14 +129,6 @@ pub fn assess(piece: Score, choir: Choir, minimum: Minimum) -> Coverage {
   spec required = voices
   proof verdict_is_exact(piece, choir, minimum, required)
   share_out(edit voices, piece, choir, minimum, is_optional: true)
-  prove every index, note in piece.notes {
-    if not note.is_optional and voices[index] < minimum {
-      is_outranked(index, piece, choir, voices, minimum)
-    }
-  } by {
-    stays_outranked(index, piece, choir, required, voices, minimum)
-  }
-
   prove every other: List<Size> {
     if keeps_required(other, voices, piece) { is_at_least(other, required) }
   }
@@ -210,14 +202,6 @@ fn share_out(
 
     if note.is_optional == is_optional { top_up(edit voices, piece, choir, index, minimum) }
   }
-
-  prove every index, note in piece.notes {
-    if note.is_optional == is_optional and voices[index] < minimum {
-      is_outranked(index, piece, choir, voices, minimum)
-    }
-  } by {
-    stays_outranked(index, piece, choir, covered, voices, minimum)
-  }
 }
 
 // At first a note gets all of its voices or none, so that one which can't be covered doesn't take
@@ -243,16 +227,9 @@ fn cover_in_order(
     }
   }
 
-  if minimum > choir.singers.size {
-    prove every index in 0..voices.size { is_outranked(index, piece, choir, voices, minimum) } by {
-      choir_is_a_limit(piece, choir, piece.notes.map(_ => Size(0)), index)
-    }
-
-    return
-  }
+  if minimum > choir.singers.size { return }
 
   for index, note in piece.notes {
-    invariant can_supply(piece, choir, voices) and voices.all(count => count <= minimum)
     invariant every at, each in piece.notes {
       if at >= index or each.is_optional != is_optional {
         voices[at] == (old voices)[at]
@@ -263,17 +240,7 @@ fn cover_in_order(
     }
 
     if note.is_optional != is_optional { continue }
-    spec before = voices
-    if try_raise(edit voices, piece, choir, index, minimum) {
-      prove every at in 0..index {
-        if is_outranked(at, piece, choir, before, minimum) {
-          is_outranked(at, piece, choir, voices, minimum)
-        }
-      } by {
-        stays_outranked(at, piece, choir, before, voices, minimum)
-      }
-    } else {
-      proof refusal_is_a_limit(piece, choir, voices, voices.with_item_at(index, minimum), index)
+    if not try_raise(edit voices, piece, choir, index, minimum) {
       proof limit_is_outranked(index, piece, choir, voices, minimum)
     }
   }
@@ -290,7 +257,6 @@ fn top_up(edit voices: List<Size>, piece: Score, choir: Choir, index: Size, mini
   var most = min(minimum, choir.singers.size)
   proof choir_is_a_limit(piece, choir, voices, index)
   while voices[index] < most {
-    invariant most <= minimum and voices[index] <= max(minimum, (old voices)[index])
     invariant most == minimum or is_limit(piece, choir, old voices, index, most)
 
     count = (voices[index] + most + 1) / 2

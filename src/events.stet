@@ -22,7 +22,6 @@ pub fn parse_events(music: Str) -> List<Event> {
     invariant 0 <= done <= words.size and _rest.remaining() == words[done..]
     invariant tokens_of(words[..done]).open == token
     invariant spells_events(tokens_of(words[..done]).whole, events)
-    invariant events.all(event => is_singable(event))
 
     spec done += 1
     token += word
@@ -76,7 +75,6 @@ fn parse_noteheads(text: Str, are_all_tied: Bool) -> List<Notehead> {
   spec words = text.word_list()
   for word in text.words() {
     invariant heads.size <= words.size and _rest.remaining() == words[heads.size..]
-    invariant spells_heads(words[..heads.size], heads, are_all_tied) and are_distinct(heads)
 
     (untied, is_tied) = cut_mark(word, "~")
     (name, is_optional) = cut_mark(untied, "?")

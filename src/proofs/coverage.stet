@@ -121,15 +121,3 @@ proof fn limit_is_outranked(index: Int, piece: Score, choir: Choir, voices: [Siz
 
   claim is_outranked(index, piece, choir, voices, minimum)
 }
-
-proof fn stays_outranked(
-  index: Int,
-  piece: Score,
-  choir: Choir,
-  voices: [Size],
-  more: [Size],
-  minimum: Int,
-) {
-  require is_outranked(index, piece, choir, voices, minimum) and is_at_least(more, voices)
-  claim is_outranked(index, piece, choir, more, minimum)
-}

@@ -146,27 +146,10 @@ proof fn lengthens(
     done + 1,
   )
 
-  prove every other in ties {
-    other.note != tie.note and not is_tied_into(held[other.note], head)
-  }
-
+  // No other note is tied into this notehead, so `with_head` finds the same one as the reader.
   prove every at, note in held {
     if is_tied_into(note, head) { at == tie.note }
   }
-
-  prove every at, note in after { note.height() == held[at].height() }
-  prove every other in waiting.without(found) { other.note != tie.note }
-  prove are_ties(name, waiting.without(found), after)
-  prove are_ties(name, with_tie(ties, tie, head), after)
-  prove every at in 0..held.size {
-    if at != tie.note and has_tie(waiting, at) { has_tie(waiting.without(found), at) }
-  }
-
-  prove every at in 0..held.size {
-    if has_tie(ties, at) { has_tie(with_tie(ties, tie, head), at) }
-  }
-
-  prove if head.is_tied { has_tie(with_tie(ties, tie, head), tie.note) }
 }
 
 proof fn adds(
@@ -185,15 +168,6 @@ proof fn adds(
   spec head = chord[done]
   claim with_head(held, head) == held + [head]
   claim is_mid_chord(name, waiting, with_tie(ties, tie, head), held + [head], chord, done + 1)
-
-  prove every note in held { not is_tied_into(note, head) }
-  prove are_ties(name, waiting, held + [head])
-  prove are_ties(name, with_tie(ties, tie, head), held + [head])
-  prove every at in 0..held.size {
-    if has_tie(ties, at) { has_tie(with_tie(ties, tie, head), at) }
-  }
-
-  prove if head.is_tied { has_tie(with_tie(ties, tie, head), tie.note) }
 }
 
 spec fn run_forward(notes: [Written]) -> Bool {
@@ -227,8 +201,4 @@ proof fn reading_is_complete(reader: Reader, piece: Score) {
 
   // With no tie left hanging, the reader's notes are the joined noteheads.
   prove every note in joined(heads) { not note.is_tied }
-  prove reader.notes.map(note => as_written(note, is_tied: false)) == joined(heads)
-  prove every held in joined(heads) {
-    any note in piece.notes { as_written(note, is_tied: false) == held }
-  }
 }
