@@ -50,6 +50,12 @@ test "an optional note gets nobody at a required note's expense" {
   expect suggested("E5:2 | A5 C4?", "Ann,D4,A5 Bea,C4,F5") == ["Bea", "Ann", ""]
 }
 
+test "later groups are left open while a covered note is, even if someone is free for them" {
+  ranges = "Ann,D4,A5 Bea,C4,F5 Cat,C7,C7"
+  expect suggested("E5:2 | A5 C4 | C7?:2", ranges) == ["", "Ann", "", "Bea"]
+  expect suggested("E5:2 | A5 r | C7?:2", ranges) == ["Bea", "Ann", "Cat"]
+}
+
 test "finds the one answer to a long chain of suspensions" {
   chain = " E5:2".repeat(20)
   expect suggested("{chain} C4:2 r | r{chain} E5:2", "Ann,D4,A5 Bea,C4,F5").join(" ")
