@@ -79,7 +79,24 @@ have their own rhythms, use ties, or declare several parts with the same section
 
 ## What's proved, and what's tested
 
-Proved, for every score and roster once they've been read:
+### Reading the files
+
+Proved, for every score that's accepted:
+
+- The checker gets exactly the notes that are written, each with its part, its section's name, its
+  pitch, its clef, whether it's optional, its measure, its start and its end. Tied notes are joined,
+  and no notehead is lost in the joining. src/rules/ states the notation for these proofs.
+- A length is never rounded.
+
+It's also proved that a pitch in either file is read as it's spelled, and has the height that it
+has on a keyboard. No two singers in an accepted roster have matching names.
+
+Only tested: that a valid file is accepted and a faulty one refused; that each row of the roster
+becomes the right singer; and which names of singers or sections match.
+
+### Counting voices
+
+Proved, for every score and choir:
 
 - A singer can count toward a note exactly when she's available, in its section, and its pitch after
   the clef's transposition is in her range.
@@ -87,11 +104,39 @@ Proved, for every score and roster once they've been read:
   note the minimum. Optional notes have no say in that.
 - At every moment, the notes can all have the voices that are counted for them, with no singer on
   two notes.
-- The notes that are picked for the report are exactly those whose count is below the minimum.
+- The notes that are picked for the report are exactly those whose count is below the minimum, once
+  each and in order.
 - A short required note's count could only rise at the expense of another required note, so
   dropping every optional note wouldn't help it.
+- A required note is short only if covering it would take a voice from a covered required note that
+  starts earlier, or starts with it and is written first. The same goes among optional notes, which
+  also give way to every required one.
 
-Only tested: reading the two files, including pitches' heights and matching sections' names; the
-report's text, with its measure numbers, and the exit code; which of several competing notes is the
-one that's listed; and the cautions and suggested singers. Those last two come from a limited search,
-so a very tight passage can get a caution that it doesn't need.
+Only tested: how the leftover singers are shared among short notes.
+
+### The report and the exit code
+
+Proved, for every run that exits with a verdict:
+
+- The files and the minimum that are checked are those on the command line.
+- The printed report has a table of the short required notes and one of the short optional notes,
+  wherever there are any. Each note has one row, under its own measure, with its part and the pitch
+  that sounds. This proof stops at the table's cells, and a library lines them up.
+- The last line says PASS and the exit code is 0 if the piece passes. Otherwise the last line says
+  FAIL with the number of short required notes, and the exit code is 1.
+
+It's also proved that the exit code is 2 if a file can't be read or is refused.
+
+Only tested: the rest of the report's text, including the beats, the counts and reasons in each row
+and the number of measures in the last line; and the cautions and suggested singers. Those last two
+come from a limited search, so a very tight passage can get a caution that it doesn't need.
+
+### How it's tested
+
+Besides fixed examples, the tests draw pieces and choirs at random, with several sections, clefs and
+measures, ties, and unavailable singers. They write those out as files, run the command on them, and
+compare its tables, last line and exit code with a separate, plain checker. They also check that the
+suggestions can be sung.
+
+The proofs don't rule out a crash. Indexes and sums that aren't proved safe are checked as the
+program runs, and a failed check exits with 101 and no verdict.

@@ -43,7 +43,7 @@ fn run(options: Options) -> Bool {
       and text == contents
   }
 
-  // The verdict is exact, and all of the report is printed.
+  // The verdict is exact, and is printed after the tables of short notes.
   claim if succeeds {
     last notation.parse returned piece
       and last roster.parse returned choir
@@ -63,7 +63,8 @@ fn run(options: Options) -> Bool {
 }
 
 fn main() -> u8 {
-  // The exit code is the verdict on what the command line names, and nothing else is printed.
+  // The exit code is the verdict on what the command line names. Apart from help, only `run`
+  // prints.
   claim before run(given) {
     last cli.read<Options>(_, _, _, _, _) returned typed and given == typed
   }
