@@ -77,6 +77,13 @@ test "a bare CR can't hide a line of music" {
   expect notes_of("measure 1\r\r\nS: C5\r") == ["1 S C5 0..1"]
 }
 
+test "a fraction with two slashes isn't taken for a comment" {
+  expect refusal("measure 1\nS: C5:1//2 C7:1/2")
+    == "line 4: there's a // right after a digit; write one / in a fraction, or a space before a comment"
+  expect notes_of("title Ave (https://example.org)\nmeasure 1\nS: C5:1 //2 C7//3")
+    == ["1 S C5 0..1"]
+}
+
 fn twelfths(ticks: Size) -> Int {
   expect ticks * 12 % ticks_per_beat == 0
   ticks * 12 / ticks_per_beat
