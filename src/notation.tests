@@ -1,6 +1,6 @@
 import random
 import ./beats { ticks_per_beat }
-import ./drawn { DrawnNote, draw_score }
+import ./drawn { DrawnNote, DrawnScore, draw_score }
 
 const parts = "part S: Soprano, treble\npart T: Tenor, treble8vb\n"
 
@@ -105,4 +105,18 @@ test "a drawn piece is read back note for note" (seed: u64) {
     start: twelfths(note.start),
     end: twelfths(note.end),
   })
+}
+
+// Checks that a slip in a score is either refused, or leaves all of its notes to be checked.
+fn expect_none_hidden(piece: DrawnScore, mistyped: Str) {
+  found = parse(mistyped) catch _ { return }
+  expect found.notes.size == piece.notes.size
+}
+
+test "a key that's struck twice never hides a note" (seed: u64) {
+  var rng = random.new(seed)
+  piece = draw_score(edit rng)
+  for (at, key) in unicode.char_indices(piece.text) {
+    expect_none_hidden(piece, "{piece.text[..at]}{key}{piece.text[at..]}")
+  }
 }
