@@ -68,7 +68,7 @@ S: [G5 E5]:4
 | `C2?`, `[C3 C2?]:4` | An optional note. |
 | `C5:2~`, `[G5 E5]:2~`, `[G5~ E5]:2` | A tie to the same pitch in the part's next note or divisi. |
 | `clef=bass` | A change of clef, which lasts until the next one. |
-| `// …` | A comment. |
+| `// …` | A comment. It can't come right after a digit, where it may be a mistyped fraction. |
 
 The clefs `treble`, `bass` and `c_clef` sound as written. `treble8vb` (the tenors' usual clef) and
 `bass8vb` sound an octave lower, and `treble8va` and `bass8va` an octave higher.

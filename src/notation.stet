@@ -45,13 +45,7 @@ pub fn parse(text: Str) -> Score {
     invariant reader.is_faithful() and spells_lines(lines[..index], reader.statements)
 
     reader.line = index + 1
-
-    // An editor may show a line break there, and a comment or a title would hide what follows it.
-    if line.trim().has('\r') {
-      fail Mistake { message: "a CR isn't followed by an LF", line: reader.line }
-    }
-
-    reader.read_line(unicode.trim(line.cut_text("//").0)) catch e {
+    reader.read_line(without_comment(line)) catch e {
       fail Mistake { ..e, line: e.line else reader.line }
     }
   }
@@ -65,6 +59,23 @@ pub fn parse(text: Str) -> Score {
   piece = Score(reader.title, reader.notes)
   proof reading_is_complete(finished, piece)
   piece
+}
+
+// Refuses a line where what's skipped may have been meant as music.
+fn without_comment(line: Str) -> Str {
+  claim if succeeds { result == unicode.trim(line.cut_text("//").0) }
+
+  // An editor may show a line break there, and a comment or a title would hide what follows it.
+  if line.trim().has('\r') { fail mistake("a CR isn't followed by an LF") }
+
+  (kept, comment) = line.cut_text("//")
+  if comment is not none and kept.bytes.last() is some('0'..='9') {
+    fail mistake(
+      "there's a // right after a digit; write one / in a fraction, or a space before a comment"
+    )
+  }
+
+  unicode.trim(kept)
 }
 
 fn Reader.read_line(edit self, line: Str) {
