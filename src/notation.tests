@@ -77,6 +77,13 @@ test "a bare CR can't hide a line of music" {
   expect notes_of("measure 1\r\r\nS: C5\r") == ["1 S C5 0..1"]
 }
 
+test "a word processor's line break can't hide a line of music" {
+  (line_break, code) = each(("\u{b}", "000B"), ("\u{2028}", "2028"))
+  expect refusal("measure 1\nS: C5 // the tenors enter{line_break}T: C7")
+    == "line 4: a line has to end with LF or CR LF, not U+{code}"
+  expect notes_of("\u{c}measure 1{line_break}\nS: C5") == ["1 S C5 0..1"]
+}
+
 test "a fraction with two slashes isn't taken for a comment" {
   expect refusal("measure 1\nS: C5:1//2 C7:1/2")
     == "line 4: there's a // right after a digit; write one / in a fraction, or a space before a comment"
