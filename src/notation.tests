@@ -127,3 +127,16 @@ test "a key that's struck twice never hides a note" (seed: u64) {
     expect_none_hidden(piece, "{piece.text[..at]}{key}{piece.text[at..]}")
   }
 }
+
+test "no kind of line break hides a note" (seed: u64) {
+  var rng = random.new(seed)
+  piece = draw_score(edit rng)
+  for (at, key) in unicode.char_indices(piece.text) {
+    if key != '\n' { continue }
+
+    // These are all that Unicode requires a line to break at.
+    for line_break in "\n\u{b}\u{c}\r\u{85}\u{2028}\u{2029}".chars {
+      expect_none_hidden(piece, "{piece.text[..at]}{line_break}{piece.text[at + 1..]}")
+    }
+  }
+}
