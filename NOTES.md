@@ -32,7 +32,8 @@
 - A section that has notes but no singers fails on its required notes, and isn't an input error. The
   report points out any section that's in only one of the two files.
 - Availability is for the whole piece: yes, y or true, or else no, n or false. A blank is refused.
-- Lines end with LF or CR LF in both files. A CR in the middle of a line is refused.
+- Lines end with LF or CR LF in both files. Any other line break in the middle of a score's line is
+  refused, and so is a bare CR in the roster, unless it's in a quoted cell.
 - A score with no notes, or a roster with no singers, is refused.
 - Suggestions name no more singers than the minimum. In a passage of overlapping notes, they go to
   covered required notes, then short ones, then optional ones. If one of those groups can't be

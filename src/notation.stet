@@ -66,7 +66,11 @@ fn without_comment(line: Str) -> Str {
   claim if succeeds { result == unicode.trim(line.cut_text("//").0) }
 
   // An editor may show a line break there, and a comment or a title would hide what follows it.
-  if line.trim().has('\r') { fail mistake("a CR isn't followed by an LF") }
+  for char in unicode.trim(line).chars {
+    if is_line_break(char) {
+      fail mistake("a line has to end with LF or CR LF, not U+{Int(char).hex(4).upper_ascii()}")
+    }
+  }
 
   (kept, comment) = line.cut_text("//")
   if comment is not none and kept.bytes.last() is some('0'..='9') {
@@ -76,6 +80,10 @@ fn without_comment(line: Str) -> Str {
   }
 
   unicode.trim(kept)
+}
+
+fn is_line_break(char: Char) -> Bool {
+  char is '\n' | '\r' | '\u{b}' | '\u{c}' | '\u{85}' | '\u{2028}' | '\u{2029}'
 }
 
 fn Reader.read_line(edit self, line: Str) {

@@ -73,7 +73,8 @@ test "a part's music can't be taken for the title" {
 
 test "a bare CR can't hide a line of music" {
   above = each("// the tenors enter", "title Ave")
-  expect refusal("measure 1\nS: C5\n{above}\rT: C7") == "line 5: a CR isn't followed by an LF"
+  expect refusal("measure 1\nS: C5\n{above}\rT: C7")
+    == "line 5: a line has to end with LF or CR LF, not U+000D"
   expect notes_of("measure 1\r\r\nS: C5\r") == ["1 S C5 0..1"]
 }
 
