@@ -71,6 +71,11 @@ test "a part's music can't be taken for the title" {
   expect notes_of("part titles: Alto, treble\nmeasure 1\ntitles: C7") == ["1 titles C7 0..1"]
 }
 
+test "a no-break space doesn't let a part's name begin with title" {
+  expect refusal("part \u{a0}title 2: Soprano, treble\nmeasure 1\nS: C5\n\u{a0}title 2: C7")
+    == `line 3: a part's name can't begin with "title"`
+}
+
 test "a bare CR can't hide a line of music" {
   above = each("// the tenors enter", "title Ave")
   expect refusal("measure 1\nS: C5\n{above}\rT: C7")
