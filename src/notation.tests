@@ -146,3 +146,18 @@ test "no kind of line break hides a note" (seed: u64) {
     }
   }
 }
+
+test "whatever a part is called, its music is read or the score is refused" {
+  spaces = ["", " ", "\t", "\u{a0}", "\u{3000}", "\u{feff}"]
+  word = each("title", "part", "measure", "S")
+  for before in spaces {
+    for after in spaces {
+      for suffix in ["", "2"] {
+        name = "{before}{word}{after}{suffix}"
+        text = "part A: Alto, treble\npart {name}: Alto, treble\nmeasure 1\nA: C5\n{name}: C7"
+        piece = parse(text) catch _ { continue }
+        expect piece.notes.size == 2
+      }
+    }
+  }
+}
