@@ -126,7 +126,10 @@ fn Reader.declare_part(edit self, declaration: Str) {
   if @parts.has(name) { fail mistake("there's already a part called {name}") }
 
   // Such a part's music would be read as the piece's title, and go unchecked.
-  if name.words().first() == "title" { fail mistake("a part's name can't begin with \"title\"") }
+  if unicode.words(name).first() == "title" {
+    fail mistake("a part's name can't begin with \"title\"")
+  }
+
   voice = Part { name, section: Section(section.trim()), clef: parse_clef(clef.trim()) }
   @statements = proof_only(@statements + [:declaration(name, voice.section.name, voice.clef)])
   @parts[name] = voice
