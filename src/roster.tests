@@ -37,6 +37,12 @@ test "a no-break space doesn't make a second singer or section" {
   expect parse(header + "Ann,Alto\u{a0} 2,G3,D5,yes").singers[0].section.key == "alto 2"
 }
 
+test "an invisible character doesn't make a second singer or section" {
+  expect refusal(header + "Ann,Alto,G3,D5,yes\nAnn\u{200b},Alto,G3,D5,yes")
+    .contains("is listed twice")
+  expect parse(header + "Ann,\u{200e}Al\u{ad}to,G3,D5,yes").singers[0].section.key == "alto"
+}
+
 test "a bad row is refused, with its line" {
   (row, message) = each(
     ("Ann,Soprano,A5,C4,yes", "the lowest note, A5, is above the highest, C4"),
