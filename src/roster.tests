@@ -43,6 +43,28 @@ test "an invisible character doesn't make a second singer or section" {
   expect parse(header + "Ann,\u{200e}Al\u{ad}to,G3,D5,yes").singers[0].section.key == "alto"
 }
 
+fn chars_with(property: Str) -> List<Char> {
+  var found = List<Char>()
+  for range in (unicode.property_ranges(property) else panic("a known property")).chunks(2) {
+    for code in range[0]..=range[1] { found.push(Char.of(u32(code)) else panic("a character")) }
+  }
+
+  found
+}
+
+fn is_taken_for_zoe(name: Str) -> Bool {
+  refusal(header + "Zoë Lee,Alto,G3,D5,yes\n\"{name}\",Alto,G3,D5,yes").contains("is listed twice")
+}
+
+test "a name is the same with any space or invisible character in it" {
+  for space in chars_with("White_Space") { expect is_taken_for_zoe("{space}Zoë{space}Lee{space}") }
+  for unseen in chars_with("Default_Ignorable_Code_Point") {
+    expect is_taken_for_zoe("{unseen} Z{unseen}oe{unseen}\u{308} {unseen} Lee{unseen}")
+  }
+
+  for other in ["Zoe Lee", "ZoëLee", "Zoë-Lee", "Zoë Lee 2"] { expect not is_taken_for_zoe(other) }
+}
+
 test "a bad row is refused, with its line" {
   (row, message) = each(
     ("Ann,Soprano,A5,C4,yes", "the lowest note, A5, is above the highest, C4"),
