@@ -27,7 +27,8 @@
   optional, or neither is.
 - Two parts of a section in unison are two notes, and each needs its own singers. One divisi can't
   have the same pitch twice.
-- Singers' and sections' names ignore case and extra spaces. Parts' names and pitches don't.
+- Singers' and sections' names ignore case, extra spaces and invisible characters. Parts' names and
+  pitches don't.
 - A part's name can't begin with the word `title`.
 - A section that has notes but no singers fails on its required notes, and isn't an input error. The
   report points out any section that's in only one of the two files.

@@ -7,8 +7,11 @@ pub type Section { pub readonly name: Text, pub readonly key: Text }
 
 pub fn Section.new(name: Str) -> Section { Section { name, key: name_key(name) } }
 
-// Ignores case and extra spaces, including the no-break ones that come with pasted text.
-pub fn name_key(name: Str) -> Text { unicode.words(unicode.name_key(name)).join(" ") }
+// Ignores case, extra spaces, and the no-break spaces and invisible marks of pasted text.
+pub fn name_key(name: Str) -> Text {
+  visible = unicode.split_where(name, unicode.is_default_ignorable).join("")
+  unicode.words(unicode.name_key(visible)).join(" ")
+}
 
 pub data Singer { name: Text, section: Section, lowest: Pitch, highest: Pitch, is_available: Bool }
 
