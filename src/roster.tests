@@ -19,6 +19,14 @@ test "reads a spreadsheet's export" {
   expect shown == ["Bea/alto 2/F#3/D5/false", "Lee; Ann/soprano/C4/A5/true"]
 }
 
+test "other columns are ignored, whatever their headings" {
+  text = each(
+    "name,Phone,section,Phone,lowest,highest,available\nAnn,555,Alto,556,G3,D5,yes",
+    "name;section;lowest;highest;available;Mon, Tue, Wed, Thu, Fri, Sat, Sun\nAnn;Alto;G3;D5;yes;y, n",
+  )
+  expect refusal(text) == "accepted"
+}
+
 test "a range includes both of its ends, however they're spelled" {
   choir = parse(header + "Ann,Soprano,C4,G#5,yes")
   pitches = "B3 Cb4 B#3 C4 Ab5 A5".words().filter_map(parse_pitch)
