@@ -212,12 +212,28 @@ fn chord_text(edit rng: Rng, chord: Chord, notes: [DrawnNote]) -> Text {
   body + chord.length + if ties_all { "~" } else { "" }
 }
 
+// A heading or a cell of a column that isn't needed. It's only quoted where it has to be.
+fn other_cell(edit rng: Rng, separator: Str) -> Text {
+  cell = pick<Text>(edit rng, [
+    "",
+    "no",
+    "phone",
+    "Phone",
+    "5,5;5\n5",
+    "x" + pick(edit rng, [",x", ";x", "\tx", "|x"]).repeat(rng.below(12)),
+  ])
+  if cell.contains(separator) or cell.has('\n') { "\"{cell}\"" } else { cell }
+}
+
 pub fn draw_roster(edit rng: Rng) -> DrawnRoster {
-  var columns = [0, 1, 2, 3, 4, 5], singers = List<DrawnSinger>()
+  separator = pick(edit rng, [",", ";", "\t", "|"])
+  others = rng.below(4)
+  var columns = List.filled_by(5 + others, column => column), singers = List<DrawnSinger>()
   rng.shuffle(edit columns)
-  header = ["name", "section", "lowest", "highest", "available", "phone"]
-  separator = pick(edit rng, [",", ";", "\t"])
-  var text = columns.map(column => retyped(edit rng, header[column])).join(separator)
+  needed = ["name", "section", "lowest", "highest", "available"]
+  header = needed.map(name => retyped(edit rng, name))
+    + List.filled_by(others, _ => other_cell(edit rng, separator))
+  var text = columns.map(column => header[column]).join(separator)
   most = pick(edit rng, [8, 20, 50])
   for number in 0..=rng.below(most) {
     lowest = pick(edit rng, [40, 58, 58, 59, 60, 62])
@@ -230,14 +246,14 @@ pub fn draw_roster(edit rng: Rng) -> DrawnRoster {
     }
 
     answers = if singer.is_available { ["yes", "y", "true"] } else { ["no", "n", "false"] }
-    cells: List<Text> = [
+    var cells: List<Text> = [
       pick<Text>(edit rng, [singer.name, "\"{singer.name}\""]),
       retyped(edit rng, singer.section),
       pitch_text(edit rng, singer.lowest),
       pitch_text(edit rng, singer.highest),
       retyped(edit rng, pick(edit rng, answers)),
-      pick<Text>(edit rng, ["", "no", "\"5,5;5\n5\""]),
     ]
+    for _ in 0..others { cells.push(other_cell(edit rng, separator)) }
     text += pick(edit rng, ["\n", "\r\n", "\n\n"])
     text += columns.map(column => cells[column]).join(separator)
     singers.push(singer)
