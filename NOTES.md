@@ -32,6 +32,8 @@
 - A part's name can't begin with the word `title`.
 - A section that has notes but no singers fails on its required notes, and isn't an input error. The
   report points out any section that's in only one of the two files.
+- A roster's cells may be separated by commas, semicolons, tabs or bars. Each of the five columns
+  appears once, and each row that isn't blank has as many cells as the header.
 - Availability is for the whole piece: yes, y or true, or else no, n or false. A blank is refused.
 - Lines end with LF or CR LF in both files. Any other line break in the middle of a score's line is
   refused, and so is a bare CR in the roster, unless it's in a quoted cell.

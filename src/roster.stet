@@ -6,6 +6,9 @@ import ./pitch { Pitch, parse_pitch }
 import ./singers { Choir, Section, Singer, name_key }
 
 const columns: List<Text> = ["name", "section", "lowest", "highest", "available"]
+const separators: List<csv.Separator> = [',', ';', '\t', '|']
+
+type Row { headings: [Text], cells: [Text] }
 
 spec fn are_different_people(singers: [Singer]) -> Bool {
   every later in 0..singers.size, earlier in 0..later {
@@ -27,10 +30,16 @@ pub fn parse(text: Str) -> Choir {
 fn read_singers(text: Str) -> List<Singer> {
   claim if succeeds { are_different_people(result) }
 
-  var rows = csv.named_reader(text, csv.guess_separator(text))
-  rows.rename_columns(name_key)
-  if columns.first_where(column => not rows.names.has(column)) is some(missing) {
-    fail mistake("there's no \"{missing}\" column; the first row needs {columns.join(", ")}")
+  var rows = csv.reader(text, find_separator(text))
+  headings = read_headings(edit rows)
+  for column in columns {
+    if not headings.has(column) {
+      fail mistake("there's no \"{column}\" column; the first row needs {columns.join(", ")}")
+    }
+
+    if headings.count(heading => heading == column) > 1 {
+      fail mistake("there's more than one \"{column}\" column")
+    }
   }
 
   var listed = List<Singer>(), names = Set<Text>()
@@ -39,7 +48,9 @@ fn read_singers(text: Str) -> List<Singer> {
       and every each in listed { names.has(name_key(each.name)) }
 
     if rows.row.all(each => each.is_blank()) { continue }
-    singer = read_singer(rows) catch e { fail Mistake { ..e, line: rows.line } }
+    singer = read_singer(Row { headings, cells: rows.row }) catch e {
+      fail Mistake { ..e, line: rows.line }
+    }
 
     // Someone who's listed twice would count toward two notes at once.
     if not names.add(name_key(singer.name)) {
@@ -53,7 +64,24 @@ fn read_singers(text: Str) -> List<Singer> {
   listed
 }
 
-fn read_singer(row: csv.Reader) -> Singer {
+// Goes by the headings that are needed, since other columns may be full of other separators.
+fn find_separator(text: Str) -> csv.Separator {
+  separators.max_by(separator => {
+    var rows = csv.reader(text, separator)
+    headings = read_headings(edit rows) catch _ { return 0 }
+    columns.count(column => headings.has(column))
+  }) else panic("there are separators")
+}
+
+fn read_headings(edit rows: csv.Reader) -> List<Text> {
+  if rows.next() { rows.row.map(heading => name_key(heading)) } else { [] }
+}
+
+fn read_singer(row: Row) -> Singer {
+  if row.cells.size != row.headings.size {
+    fail mistake("a row has a different number of cells than the header")
+  }
+
   singer = Singer {
     name: read_cell(row, "name"),
     section: Section(read_cell(row, "section")),
@@ -69,18 +97,19 @@ fn read_singer(row: csv.Reader) -> Singer {
   singer
 }
 
-fn read_cell(row: csv.Reader, column: Str) -> Text {
-  cell = unicode.trim(row.get(column) else panic("the header has every column"))
+fn read_cell(row: Row, column: Str) -> Text {
+  position = row.headings.find(column) else panic("the header has every column")
+  cell = unicode.trim(row.cells[position])
   if cell.is_empty() { fail mistake("the \"{column}\" cell is empty") }
   cell
 }
 
-fn read_pitch(row: csv.Reader, column: Str) -> Pitch {
+fn read_pitch(row: Row, column: Str) -> Pitch {
   cell = read_cell(row, column)
   parse_pitch(cell) else fail mistake("\"{cell}\" isn't a pitch such as C4, F#5 or Bb2")
 }
 
-fn read_availability(row: csv.Reader) -> Bool {
+fn read_availability(row: Row) -> Bool {
   cell = read_cell(row, "available")
   match cell.lower_ascii() {
     "yes" | "y" | "true" => true

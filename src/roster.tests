@@ -80,6 +80,8 @@ test "a bad row is refused, with its line" {
     ("Ann,Soprano,C4,A5,maybe", `"available" has to be yes or no, not "maybe"`),
     ("Ann,Soprano,C4,A5,", `the "available" cell is empty`),
     (" ,Soprano,C4,A5,yes", `the "name" cell is empty`),
+    ("Ann,Soprano,C4,A5", "a row has a different number of cells than the header"),
+    ("Ann,Soprano,C4,A5,yes,no", "a row has a different number of cells than the header"),
     ("\"Ann,Soprano,C4,A5,yes", "a quote isn't closed"),
   )
   expect refusal(header + row) == "line 2: {message}"
@@ -90,6 +92,11 @@ test "a roster needs its columns and a singer" {
   expect refusal("").starts_with(`there's no "name" column`)
   expect refusal("name,section,lowest,highest\nAnn,Soprano,C4,A5")
     .starts_with(`there's no "available" column`)
+  expect refusal("name;section;lowest;available\nAnn;Soprano;C4;yes")
+    .starts_with(`there's no "highest" column`)
+  expect refusal("Available," + header + "no,Ann,Soprano,C4,A5,yes")
+    == `there's more than one "available" column`
+  expect refusal(header + " \n,,\n") == "the roster has no singers"
 }
 
 test "a drawn choir is read back singer for singer" (seed: u64) {
