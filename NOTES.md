@@ -4,8 +4,14 @@
 - **May singers trade places during a held note?** The spec only forbids counting a singer twice at
   the same moment. So a note is covered if it has enough voices at every moment that it sounds, even
   if they aren't the same people throughout. A director would want to know of such a trade, so the
-  report cautions her wherever it found no way to keep the same singers on each note. A caution
-  doesn't fail the piece.
+  report cautions her wherever it found no way to keep the same singers on each required note. A
+  caution doesn't fail the piece. An optional note that can only be sung by a trade counts as
+  covered and gets no caution, though `--assign` shows it as left open.
+- **Does a required note need a singer who's free for only part of it?** She can't raise its count,
+  so no, and she may count toward an optional note instead. With one soprano and
+  `[C5 E5~] [E5 D5?]`, the E5 is short, yet the optional D5 is covered and `--assign` puts her on
+  it. The alternative is to keep her for the rest of the E5, and list the D5 as short too. The
+  verdict is the same either way.
 - **May a singer help another section?** The spec describes divisi as a section splitting, so no: an
   alto never counts toward a tenor note, even while the altos rest.
 
@@ -21,8 +27,7 @@
 - When notes compete for singers, the one that starts first is covered, and then the one that's
   written first. A note that can't have the minimum gets only the singers who are left over, so it
   never spoils one that can. Leftover singers go to such notes in the same order.
-- A note's count is the voices that it has for its whole length. A singer who's free for only part
-  of a short required note, and so can't raise its count, may count toward an optional one.
+- A note's count is the voices that it has for its whole length.
 - Tied notes are one note, which is listed under the measure where it starts. Both ends of a tie are
   optional, or neither is.
 - Two parts of a section in unison are two notes, and each needs its own singers. One divisi can't
@@ -31,7 +36,7 @@
   pitches don't.
 - A part's name can't begin with the word `title`.
 - A section that has notes but no singers fails on its required notes, and isn't an input error. The
-  report points out any section that's in only one of the two files.
+  report points out any section that has notes but no singers, or singers but no notes.
 - A roster's cells may be separated by commas, semicolons, tabs or bars. Each of the five columns
   appears once, and each row that isn't blank has as many cells as the header.
 - Availability is for the whole piece: yes, y or true, or else no, n or false. A blank is refused.
