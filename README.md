@@ -28,8 +28,8 @@ FAIL: too few voices for 2 required notes in 1 measure.
 code is 0 if the piece passes, 1 if it fails, and 2 if it couldn't be checked.
 
 A note is covered if it has enough voices at every moment that it sounds. If the checker finds no
-way to keep the same singers on it throughout, the report adds a caution, which doesn't fail the
-piece.
+way to keep the same singers on a required note throughout, the report adds a caution, which doesn't
+fail the piece.
 
 ## The roster
 
@@ -83,16 +83,18 @@ have their own rhythms, use ties, or declare several parts with the same section
 
 Proved, for every score that's accepted:
 
-- The checker gets exactly the notes that are written, each with its part, its section's name, its
-  pitch, its clef, whether it's optional, its measure, its start and its end. Tied notes are joined,
-  and no notehead is lost in the joining. src/rules/ states the notation for these proofs.
+- The checker gets exactly the notes that are written outside comments and the title, each with its
+  part, its section's name, its pitch, its clef, whether it's optional, its measure, its start and
+  its end. Tied notes are joined, and no notehead is lost in the joining. src/rules/ states the
+  notation for these proofs.
 - A length is never rounded.
 
-It's also proved that a pitch in either file is read as it's spelled, and has the height that it
-has on a keyboard. No two singers in an accepted roster have matching names.
+It's also proved that a pitch is read as it's spelled, and has the height that it has on a keyboard.
+No two singers in an accepted roster have matching names.
 
-Only tested: that a valid file is accepted and a faulty one refused; that each row of the roster
-becomes the right singer; and which names of singers or sections match.
+Only tested: that a valid file is accepted and a faulty one refused, including one where a slip
+would turn music into a comment or the title; that each row of the roster becomes the right singer,
+with the right range; and which names of singers or sections match.
 
 ### Counting voices
 
@@ -108,9 +110,9 @@ Proved, for every score and choir:
   each and in order.
 - A short required note's count could only rise at the expense of another required note, so
   dropping every optional note wouldn't help it.
-- A required note is short only if covering it would take a voice from a covered required note that
-  starts earlier, or starts with it and is written first. The same goes among optional notes, which
-  also give way to every required one.
+- A required note is short only if too few singers can count toward it, or if covering it would take
+  a voice from a covered required note that starts earlier, or starts with it and is written first.
+  The same goes among optional notes, which also give way to every required one.
 
 Only tested: how the leftover singers are shared among short notes.
 
@@ -129,7 +131,7 @@ It's also proved that the exit code is 2 if a file can't be read or is refused.
 
 Only tested: the rest of the report's text, including the beats, the counts and reasons in each row
 and the number of measures in the last line; and the cautions and suggested singers. Those last two
-come from a limited search, so a very tight passage can get a caution that it doesn't need.
+come from a limited search, so a section with few singers to spare can get a needless caution.
 
 ### How it's tested
 
