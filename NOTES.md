@@ -1,19 +1,11 @@
 # Notes
 
 ## Open questions
-- **May singers trade places during a held note?** The spec only forbids counting a singer twice at
-  the same moment. So a note is covered if it has enough voices at every moment that it sounds, even
-  if they aren't the same people throughout. A director would want to know of such a trade, so the
-  report cautions her wherever it found no way to keep the same singers on each required note. A
-  caution doesn't fail the piece. An optional note that can only be sung by a trade counts as
-  covered and gets no caution, though `--assign` shows it as left open.
 - **Does a required note need a singer who's free for only part of it?** She can't raise its count,
   so no, and she may count toward an optional note instead. With one soprano and
   `[C5 E5~] [E5 D5?]`, the E5 is short, yet the optional D5 is covered and `--assign` puts her on
   it. The alternative is to keep her for the rest of the E5, and list the D5 as short too. The
   verdict is the same either way.
-- **May a singer help another section?** The spec describes divisi as a section splitting, so no: an
-  alto never counts toward a tenor note, even while the altos rest.
 
 ## Rules that must always hold
 1. A singer's range is compared with the pitch that sounds, not the one that's written.
@@ -24,6 +16,12 @@
 6. Every required note that lacks the minimum is listed, under its measure.
 
 ## Other rules
+- Singers may trade places during a held note, so a note is covered if it has enough voices at every
+  moment that it sounds. A required note gets a caution wherever no way was found to keep the same
+  singers on it. An optional note gets none, though `--assign` shows it as left open.
+- A caution never fails a piece, and may now and then be needless.
+- A singer counts only in her own section: an alto never helps the tenors, even while the altos
+  rest.
 - When notes compete for singers, the one that starts first is covered, and then the one that's
   written first. A note that can't have the minimum gets only the singers who are left over, so it
   never spoils one that can. Leftover singers go to such notes in the same order.
