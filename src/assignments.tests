@@ -50,6 +50,11 @@ test "an optional note gets nobody at a required note's expense" {
   expect suggested("E5:2 | A5 C4?", "Ann,D4,A5 Bea,C4,F5") == ["Bea", "Ann", ""]
 }
 
+test "the one singer who reaches a short note isn't suggested for an optional one" {
+  expect suggested("[G5 E5~] [E5 C4?]", "Ann,C4,A5 Bea,C4,D5") == ["Ann", "", "Bea"]
+  expect suggested("[C4 D4~] [D4 C5?]", "Ann,C4,D5 Bea,G4,A5") == ["Ann", "", "Bea"]
+}
+
 test "later groups are left open while a covered note is, even if someone is free for them" {
   ranges = "Ann,D4,A5 Bea,C4,F5 Cat,C7,C7"
   expect suggested("E5:2 | A5 C4 | C7?:2", ranges) == ["", "Ann", "", "Bea"]

@@ -130,6 +130,82 @@ test "an optional note gets no caution" with scenarios {
   })
 }
 
+// Runs the command on one measure, for sopranos such as "Ann,C4,A5 Bea,C4,F5".
+fn run_sopranos(music: Str, ranges: Str, options: Str) -> CommandResult {
+  rows = ranges.words().map(range => "{range},Soprano,yes\n")
+  write_file("score", "part S: Soprano, treble\nmeasure 1\nS: {music}\n")
+  write_file("roster", "name,lowest,highest,section,available\n" + rows.join(""))
+  run_command("score roster {options}")
+}
+
+test "an optional note is short while a required one could use its singers" with scenarios {
+  stdout = """
+    Each note needs 2 voices.
+      Soprano: 3 of 3 available
+
+    Required notes that lack voices:
+      Measure 1  beat 1  S  E5  1 of 2  3 in range, shared with S G5
+
+    Optional notes that lack voices:
+      Measure 1  beat 3  S  C5  1 of 2  3 in range, shared with S E5
+
+    FAIL: too few voices for 1 required note in 1 measure.
+
+    """
+  with_tool(() => {
+    expect run_sopranos("[G5 E5~]:2 [E5 C5?]:2", "Ann,C4,A5 Bea,C4,A5 Cat,C4,A5", "-m 2")
+      == CommandResult { exit_code: 1, stdout }
+  })
+}
+
+test "an optional note gives way to a required one whose count is 0, and names it" with scenarios {
+  stdout = """
+    Each note needs 1 voice.
+      Soprano: 1 of 1 available
+
+    Suggested singers:
+      Measure 1  beat 1  S  C5  Ann
+                 beat 1  S  E5  nobody
+                 beat 2  S  D5  nobody
+                 beat 3  S  F5  Ann
+
+    Required notes that lack voices:
+      Measure 1  beat 1  S  E5  0 of 1  1 in range, shared with S C5
+
+    Optional notes that lack voices:
+      Measure 1  beat 2  S  D5  0 of 1  1 in range, shared with S E5
+
+    FAIL: too few voices for 1 required note in 1 measure.
+
+    """
+  with_tool(() => {
+    expect run_sopranos("[C5 E5~] [E5 D5?] F5?", "Ann,C4,A5", "--assign")
+      == CommandResult { exit_code: 1, stdout }
+  })
+}
+
+test "a singer who's of no use to the required notes is free for an optional one" with scenarios {
+  stdout = """
+    Each note needs 1 voice.
+      Soprano: 2 of 2 available
+
+    Suggested singers:
+      Measure 1  beat 1  S  G5  Ann
+                 beat 1  S  E5  nobody
+                 beat 2  S  C5  Bea
+
+    Required notes that lack voices:
+      Measure 1  beat 1  S  E5  0 of 1  1 in range, shared with S G5
+
+    FAIL: too few voices for 1 required note in 1 measure.
+
+    """
+  with_tool(() => {
+    expect run_sopranos("[G5 E5~] [E5 C5?]", "Ann,C4,A5 Bea,C4,D5", "--assign")
+      == CommandResult { exit_code: 1, stdout }
+  })
+}
+
 data Drawn { notes: List<DrawnNote>, singers: List<DrawnSinger> }
 
 // Writes a drawn piece and choir to the files `score` and `roster`.
