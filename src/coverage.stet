@@ -56,6 +56,47 @@ spec fn can_supply_at(piece: Score, choir: Choir, voices: [Size], tick: Size) ->
   any division: Division { supplies(division, piece, choir, voices, tick) }
 }
 
+// Whether a division gives the optional notes that sound at `tick` their counts, and still gives
+// the required ones as many voices between them as any division does, up to the minimum on each.
+spec fn spares(
+  division: Division,
+  piece: Score,
+  choir: Choir,
+  voices: [Size],
+  minimum: Int,
+  tick: Size,
+) -> Bool {
+  voices.size == piece.notes.size
+    and is_division(division, choir.singers, piece.notes)
+    and (every index, note in piece.notes {
+      if note.sounds_at(tick) and note.is_optional { voices_on(division, index) >= voices[index] }
+    })
+    and every other: Division {
+      if is_division(other, choir.singers, piece.notes) {
+        required_voices(other, piece, minimum, tick)
+          <= required_voices(division, piece, minimum, tick)
+      }
+    }
+}
+
+spec fn required_voices(division: Division, piece: Score, minimum: Int, tick: Size) -> Int {
+  range_list(0, piece.notes.size).sum(index => {
+    if piece.notes.get(index) is some(note) and note.sounds_at(tick) and not note.is_optional {
+      min(voices_on(division, index), minimum)
+    } else {
+      0
+    }
+  })
+}
+
+spec fn can_spare(piece: Score, choir: Choir, voices: [Size], minimum: Int) -> Bool {
+  every tick: Size { can_spare_at(piece, choir, voices, minimum, tick) }
+}
+
+spec fn can_spare_at(piece: Score, choir: Choir, voices: [Size], minimum: Int, tick: Size) -> Bool {
+  any division: Division { spares(division, piece, choir, voices, minimum, tick) }
+}
+
 // Whether `other` takes no voice from a required note, whatever it does to the optional ones.
 spec fn keeps_required(other: [Size], voices: [Size], piece: Score) -> Bool {
   other.size == piece.notes.size
@@ -99,6 +140,9 @@ pub fn assess(piece: Score, choir: Choir, minimum: Minimum) -> Coverage {
 
   // No singer counts toward two notes at the same moment.
   claim result.minimum == minimum and can_supply(piece, choir, result.voices)
+
+  // At no moment does an optional note have a singer whom the required notes could use.
+  claim can_spare(piece, choir, result.voices, minimum)
 
   claim every index, note in piece.notes {
     result.short_required.has(index) == (result.voices[index] < minimum and not note.is_optional)

@@ -244,6 +244,26 @@ fn note_cells(note: DrawnNote) -> List<Text> {
   ]
 }
 
+// An optional note gives way to every required one. Otherwise a rival has to have a voice.
+fn Drawn.rivals(self, index: Int, voices: [Int]) -> List<Text> {
+  note = @notes[index]
+  in_range = @singers.filter(singer => singer.is_available and model.suits(singer, note))
+  var found = List<Text>()
+  for other, rival in @notes {
+    competes = match (note.is_optional, rival.is_optional) {
+      (true, false) => true
+      (false, true) => false
+      else => other != index and voices[other] > 0
+    }
+
+    if competes and model.overlap(note, rival) and in_range.any(each => model.suits(each, rival)) {
+      found.push_unique("{rival.part_name} {rival.sounding}")
+    }
+  }
+
+  found
+}
+
 fn Drawn.expect_shortages(self, rows: [List<Text>], short: [Int], voices: [Int], minimum: Int) {
   expect rows.map(row => copy row[..5])
     == short.map(index => note_cells(@notes[index]) + ["{voices[index]} of {minimum}"])
@@ -254,6 +274,7 @@ fn Drawn.expect_shortages(self, rows: [List<Text>], short: [Int], voices: [Int],
     (in_range, rivals) = reason.cut_text(", shared with ")
     expect in_range == "{suited.size - absent.size} in range"
     expect (rivals is not none) == (suited.size - absent.size > voices[index])
+    if rivals is some(named) { expect named == @rivals(index, voices).join(", ") }
     expect (unavailable else "") == absent.join(", ")
   }
 }
@@ -336,6 +357,23 @@ fn Drawn.expect_singable(self, names: [List<Text>], voices: [Int], minimum: Int)
   }
 }
 
+// At every moment, the required notes can do as well without those who are on optional ones.
+fn Drawn.expect_only_spare_singers(self, names: [List<Text>], minimum: Int) {
+  for note in @notes.filter(each => each.is_optional) {
+    for moment in note.start..note.end {
+      var left = copy @singers
+      for index, other in @notes {
+        if other.is_optional and other.start <= moment < other.end {
+          left.retain(singer => not names[index].has(singer.name))
+        }
+      }
+
+      expect model.most_required(moment, note.section, @notes, left, minimum)
+        == model.most_required(moment, note.section, @notes, @singers, minimum)
+    }
+  }
+}
+
 fn Drawn.expect_cautions(self, stdout: Str, names: [List<Text>], voices: [Int], minimum: Int) {
   var cautions = List<List<Text>>()
   for index, note in @notes {
@@ -362,6 +400,7 @@ test "the suggestions for a drawn piece can be sung, and a gap in a covered note
       stdout = run_command("score roster -m {minimum} --assign").stdout
       names = input.suggested_names(stdout, voices)
       input.expect_singable(names, voices, minimum)
+      input.expect_only_spare_singers(names, minimum)
       input.expect_cautions(stdout, names, voices, minimum)
       input.expect_cautions(run_command("score roster -m {minimum}").stdout, names, voices, minimum)
     }
