@@ -1,18 +1,15 @@
 # Notes
 
 ## Open questions
-- **Does a required note need a singer who's free for only part of it?** She can't raise its count,
-  so no, and she may count toward an optional note instead. With one soprano and
-  `[C5 E5~] [E5 D5?]`, the E5 is short, yet the optional D5 is covered and `--assign` puts her on
-  it. The alternative is to keep her for the rest of the E5, and list the D5 as short too. The
-  verdict is the same either way.
+None.
 
 ## Rules that must always hold
 1. A singer's range is compared with the pitch that sounds, not the one that's written.
 2. A singer counts toward a note only if she's available, in its section and comfortable on it.
 3. No singer counts toward two notes at the same moment.
 4. If any division of my singers covers all the required notes, the piece passes.
-5. An optional note never fails a piece, and never takes a voice that a required note needs.
+5. An optional note never fails a piece. At no moment does it have a singer whom the required notes
+   could use to come nearer the minimum, in the counts or in the suggestions.
 6. Every required note that lacks the minimum is listed, under its measure.
 
 ## Other rules
@@ -26,6 +23,12 @@
   written first. A note that can't have the minimum gets only the singers who are left over, so it
   never spoils one that can. Leftover singers go to such notes in the same order.
 - A note's count is the voices that it has for its whole length.
+- At each moment, the required notes then sounding can have some greatest number of voices between
+  them, counting up to the minimum on each, whether they're short or not. Optional notes may have
+  only singers whose loss doesn't lower that number.
+- After "shared with", a row names the overlapping notes of its own kind, required or optional, that
+  have a voice and that one of its singers could sing. An optional note's row also names every such
+  required note, even one whose count is 0.
 - Tied notes are one note, which is listed under the measure where it starts. Both ends of a tie are
   optional, or neither is.
 - Two parts of a section in unison are two notes, and each needs its own singers. One divisi can't

@@ -106,13 +106,16 @@ Proved, for every score and choir:
   note the minimum. Optional notes have no say in that.
 - At every moment, the notes can all have the voices that are counted for them, with no singer on
   two notes.
+- At every moment, the optional notes can have their counts while the required notes have as many
+  voices between them as any division would give them, up to the minimum on each.
 - The notes that are picked for the report are exactly those whose count is below the minimum, once
   each and in order.
 - A short required note's count could only rise at the expense of another required note, so
   dropping every optional note wouldn't help it.
 - A required note is short only if too few singers can count toward it, or if covering it would take
   a voice from a covered required note that starts earlier, or starts with it and is written first.
-  The same goes among optional notes, which also give way to every required one.
+  The same goes among optional notes, which are also short if covering them would take a singer whom
+  the required notes could use at some moment.
 
 Only tested: how the leftover singers are shared among short notes.
 

@@ -1,8 +1,10 @@
 // Works out how many voices each note of a piece can have.
-part proofs/coverage
+part proofs/coverage, proofs/sparing
 
-import ./division { Division, divide, is_division, voices_on }
-import ./score { Score }
+import ./division {
+  Division, divide, fill_most, is_chord_of, is_division, lack, shortfall, voices_on,
+}
+import ./score { Note, Score }
 import ./singers { Choir }
 
 pub type Minimum = Int where it >= 1
@@ -66,11 +68,8 @@ spec fn spares(
   minimum: Int,
   tick: Size,
 ) -> Bool {
-  voices.size == piece.notes.size
-    and is_division(division, choir.singers, piece.notes)
-    and (every index, note in piece.notes {
-      if note.sounds_at(tick) and note.is_optional { voices_on(division, index) >= voices[index] }
-    })
+  is_division(division, choir.singers, piece.notes)
+    and feeds_optional(division, piece, voices, tick)
     and every other: Division {
       if is_division(other, choir.singers, piece.notes) {
         required_voices(other, piece, minimum, tick)
@@ -79,14 +78,23 @@ spec fn spares(
     }
 }
 
+spec fn feeds_optional(division: Division, piece: Score, voices: [Size], tick: Size) -> Bool {
+  voices.size == piece.notes.size and every index, note in piece.notes {
+    if note.sounds_at(tick) and note.is_optional { voices_on(division, index) >= voices[index] }
+  }
+}
+
 spec fn required_voices(division: Division, piece: Score, minimum: Int, tick: Size) -> Int {
-  range_list(0, piece.notes.size).sum(index => {
-    if piece.notes.get(index) is some(note) and note.sounds_at(tick) and not note.is_optional {
-      min(voices_on(division, index), minimum)
-    } else {
-      0
-    }
-  })
+  range_list(0, piece.notes.size).sum(index => required_on(index, division, piece, minimum, tick))
+}
+
+spec fn required_on(index: Int, division: Division, piece: Score, minimum: Int, tick: Size) -> Int {
+  note = piece.notes.get(index) else return 0
+  if note.sounds_at(tick) and not note.is_optional {
+    min(voices_on(division, index), minimum)
+  } else {
+    0
+  }
 }
 
 spec fn can_spare(piece: Score, choir: Choir, voices: [Size], minimum: Int) -> Bool {
@@ -95,6 +103,13 @@ spec fn can_spare(piece: Score, choir: Choir, voices: [Size], minimum: Int) -> B
 
 spec fn can_spare_at(piece: Score, choir: Choir, voices: [Size], minimum: Int, tick: Size) -> Bool {
   any division: Division { spares(division, piece, choir, voices, minimum, tick) }
+}
+
+// Whether the note at `index` may have its count. An optional one may only have spare singers.
+spec fn allows(piece: Score, choir: Choir, voices: [Size], index: Int, minimum: Int) -> Bool {
+  piece.notes.get(index) is some(note)
+    and can_supply(piece, choir, voices)
+    and (not note.is_optional or can_spare(piece, choir, voices, minimum))
 }
 
 // Whether `other` takes no voice from a required note, whatever it does to the optional ones.
@@ -118,10 +133,10 @@ spec fn outranks(rival: Int, index: Int, piece: Score, voices: [Size], minimum: 
   }
 }
 
-// Whether a note could only have the minimum by taking a voice from one that outranks it.
+// Whether a note could only be allowed the minimum by taking a voice from one that outranks it.
 spec fn is_outranked(index: Int, piece: Score, choir: Choir, voices: [Size], minimum: Int) -> Bool {
   0 <= index < voices.size == piece.notes.size and every other: List<Size> {
-    if can_supply(piece, choir, other) and other[index] >= minimum {
+    if allows(piece, choir, other, index, minimum) and other[index] >= minimum {
       any rival in 0..voices.size {
         outranks(rival, index, piece, voices, minimum) and other[rival] < voices[rival]
       }
@@ -169,6 +184,7 @@ pub fn assess(piece: Score, choir: Choir, minimum: Minimum) -> Coverage {
 
   var voices = List.filled(piece.notes.size, Size(0))
   proof silence_is_supplied(piece, choir, voices)
+  proof silence_is_spared(piece, choir, voices, minimum)
   share_out(edit voices, piece, choir, minimum, is_optional: false)
   spec required = voices
   proof verdict_is_exact(piece, choir, minimum, required)
@@ -214,12 +230,12 @@ fn share_out(
   minimum: Minimum,
   is_optional: Bool,
 ) {
-  proved require can_supply(piece, choir, voices) and voices.all(count => count <= minimum)
+  proved require is_fair(piece, choir, voices, minimum) and voices.all(count => count <= minimum)
   proved require every index, note in piece.notes {
     voices[index] == 0 or (is_optional and not note.is_optional)
   }
 
-  claim can_supply(piece, choir, voices) and voices.all(count => count <= minimum)
+  claim is_fair(piece, choir, voices, minimum) and voices.all(count => count <= minimum)
   claim every index, note in piece.notes {
     if note.is_optional == is_optional {
       is_settled(piece, choir, voices, index, minimum)
@@ -257,12 +273,12 @@ fn cover_in_order(
   minimum: Minimum,
   is_optional: Bool,
 ) {
-  proved require can_supply(piece, choir, voices) and voices.all(count => count <= minimum)
+  proved require is_fair(piece, choir, voices, minimum) and voices.all(count => count <= minimum)
   proved require every index, note in piece.notes {
     voices[index] == 0 or (is_optional and not note.is_optional)
   }
 
-  claim can_supply(piece, choir, voices) and voices.all(count => count <= minimum)
+  claim is_fair(piece, choir, voices, minimum) and voices.all(count => count <= minimum)
   claim every index, note in piece.notes {
     if note.is_optional == is_optional {
       voices[index] == minimum or is_outranked(index, piece, choir, voices, minimum)
@@ -284,7 +300,7 @@ fn cover_in_order(
     }
 
     if note.is_optional != is_optional { continue }
-    if not try_raise(edit voices, piece, choir, index, minimum) {
+    if not try_raise(edit voices, piece, choir, index, minimum, count: minimum) {
       proof limit_is_outranked(index, piece, choir, voices, minimum)
     }
   }
@@ -292,40 +308,56 @@ fn cover_in_order(
 
 // Gives a note as many voices as the other notes can spare, which it finds by bisection.
 fn top_up(edit voices: List<Size>, piece: Score, choir: Choir, index: Size, minimum: Minimum) {
-  proved require can_supply(piece, choir, voices) and index < voices.size
-  claim can_supply(piece, choir, voices) and is_at_least(voices, old voices)
+  proved require is_fair(piece, choir, voices, minimum) and index < voices.size
+  claim is_fair(piece, choir, voices, minimum) and is_at_least(voices, old voices)
   claim every at in 0..voices.size { at == index or voices[at] == (old voices)[at] }
   claim voices[index] <= max(minimum, (old voices)[index])
   claim is_settled(piece, choir, voices, index, minimum)
 
   var most = min(minimum, choir.singers.size)
-  proof choir_is_a_limit(piece, choir, voices, index)
+  proof choir_is_a_limit(piece, choir, voices, index, minimum)
   while voices[index] < most {
-    invariant most == minimum or is_limit(piece, choir, old voices, index, most)
+    invariant most == minimum or is_limit(piece, choir, old voices, index, minimum, most)
 
     count = (voices[index] + most + 1) / 2
-    if not try_raise(edit voices, piece, choir, index, count) {
-      proof refusal_is_a_limit(piece, choir, old voices, voices.with_item_at(index, count), index)
+    if not try_raise(edit voices, piece, choir, index, minimum, count) {
+      proof refusal_is_a_limit(
+        piece,
+        choir,
+        old voices,
+        voices.with_item_at(index, count),
+        index,
+        minimum,
+      )
       most = count - 1
     }
   }
 }
 
-// Gives a note `count` voices, unless that would take one from another note.
+// Gives a note `count` voices, unless that would take one from another note, or give an optional
+// note a singer whom the required ones could use.
 fn try_raise(
   edit voices: List<Size>,
   piece: Score,
   choir: Choir,
   index: Size,
+  minimum: Minimum,
   count: Size,
 ) -> Bool {
-  proved require can_supply(piece, choir, voices) and index < voices.size
-  claim result == can_supply(piece, choir, (old voices).with_item_at(index, count))
+  proved require is_fair(piece, choir, voices, minimum) and index < voices.size
+  claim result == allows(piece, choir, (old voices).with_item_at(index, count), index, minimum)
   claim voices == if result { (old voices).with_item_at(index, count) } else { old voices }
+  claim is_fair(piece, choir, voices, minimum)
 
+  note = piece.notes[index]
   before = replace(edit voices[index], count)
   proof only_its_span_matters(piece, choir, old voices, voices, index)
-  if can_supply_during(piece, choir, voices, index) { return true }
+  proof only_optional_spans_matter(piece, choir, old voices, voices, index, minimum)
+  if can_supply_during(piece, choir, voices, index)
+      and (not note.is_optional or can_spare_during(piece, choir, voices, minimum, note)) {
+    return true
+  }
+
   voices[index] = before
   false
 }
@@ -361,4 +393,59 @@ fn has_division_at(piece: Score, choir: Choir, voices: [Size], tick: Size) -> Bo
   claim result == can_supply_at(piece, choir, voices, tick)
 
   divide(choir, piece.notes, piece.chord_at(tick), voices) is not none
+}
+
+fn can_spare_during(
+  piece: Score,
+  choir: Choir,
+  voices: [Size],
+  minimum: Minimum,
+  note: Note,
+) -> Bool {
+  proved require can_supply(piece, choir, voices)
+  claim result
+    == every tick in note.start..note.end { can_spare_at(piece, choir, voices, minimum, tick) }
+
+  // Required notes that are covered have no use for more singers, which saves most of the work.
+  if piece.overlapping(note)
+      .all(other => piece.notes[other].is_optional or voices[other] >= minimum) {
+    proof covered_notes_are_spared(piece, choir, voices, minimum, note)
+    return true
+  }
+
+  var tick = note.start
+  while tick < note.end {
+    invariant note.start <= tick
+      and every earlier in note.start..tick { can_spare_at(piece, choir, voices, minimum, earlier) }
+
+    if not has_spare_singers_at(piece, choir, voices, minimum, tick) { return false }
+    next = piece.next_change(tick, note.end)
+    proof same_chord_is_spared(piece, choir, voices, minimum, tick, next)
+    tick = next
+  }
+
+  true
+}
+
+// The optional notes' singers are spare if adding those notes leaves no more seats empty.
+fn has_spare_singers_at(
+  piece: Score,
+  choir: Choir,
+  voices: [Size],
+  minimum: Minimum,
+  tick: Size,
+) -> Bool {
+  proved require voices.size == piece.notes.size
+  claim result == can_spare_at(piece, choir, voices, minimum, tick)
+
+  chord = piece.chord_at(tick)
+  most: Size = min(minimum, choir.singers.size)
+  required = chord.map(index => if piece.notes[index].is_optional { Size(0) } else { most })
+  both = chord.map(index => if piece.notes[index].is_optional { voices[index] } else { most })
+  alone = fill_most(choir, piece.notes, chord, required)
+  together = fill_most(choir, piece.notes, chord, both)
+  proof shortfalls_decide(
+    piece, choir, voices, minimum, tick, chord, required, both, alone.division, together.division,
+  )
+  together.missing.sum() == alone.missing.sum()
 }

@@ -36,15 +36,27 @@ pub spec fn fills(division: [Size?], chord: [Size], wanted: [Size]) -> Bool {
   }
 }
 
+// Whether a chord lists indexes of `notes`, once each.
+pub spec fn is_chord_of(chord: [Size], notes: [Note]) -> Bool {
+  every later, note in chord {
+    note < notes.size and every earlier in 0..later { chord[earlier] < note }
+  }
+}
+
+// How many voices a chord's notes lack between them. `seats` has the number that each one wants.
+pub spec fn shortfall(division: [Size?], chord: [Size], seats: [Size]) -> Int {
+  range_list(0, chord.size).sum(at => lack(division, chord, seats, at))
+}
+
+pub spec fn lack(division: [Size?], chord: [Size], seats: [Size], at: Int) -> Int {
+  if not (0 <= at < chord.size == seats.size) { return 0 }
+  max(seats[at] - voices_on(division, chord[at]), 0)
+}
+
 // Returns a division that gives each note of `chord` its `wanted` voices, if there is one. A chord
 // lists indexes of `notes` and `wanted`.
-//
-// Singers are placed from the lowest top note up, each on the lowest note of hers that still needs
-// a voice. That never has to be undone: whoever else could have taken that note has a top note at
-// least as high, and so can take any higher one that she passed over.
 pub fn divide(choir: Choir, notes: [Note], chord: [Size], wanted: [Size]) -> Division? {
-  proved require every note in chord { note < notes.size and note < wanted.size }
-  proved require every later in 0..chord.size, earlier in 0..later { chord[earlier] < chord[later] }
+  proved require is_chord_of(chord, notes) and every note in chord { note < wanted.size }
   claim if result is some(found) {
     is_division(found, choir.singers, notes) and fills(found, chord, wanted)
   }
@@ -55,28 +67,49 @@ pub fn divide(choir: Choir, notes: [Note], chord: [Size], wanted: [Size]) -> Div
     }
   }
 
-  spec is_possible = can_complete([], choir.singers, notes, chord, wanted)
-  var placed = List<Size?>(), missing = chord.map(note => wanted[note])
+  seats = chord.map(note => wanted[note])
+  Seating { division, missing } = take fill_most(choir, notes, chord, seats)
+  if missing.all(count => count == 0) { division } else { none }
+}
+
+// `missing` has the voices that each note of a chord still lacks.
+pub data Seating { division: Division, missing: List<Size> }
+
+// Fills as many of a chord's seats as any division does.
+//
+// Singers are placed from the lowest top note up, each on the lowest note of hers that still needs
+// a voice. That never has to be undone: whoever else could have taken that note has a top note at
+// least as high, and so can take any higher one that she passed over.
+pub fn fill_most(choir: Choir, notes: [Note], chord: [Size], seats: [Size]) -> Seating {
+  proved require is_chord_of(chord, notes) and seats.size == chord.size
+  claim is_division(result.division, choir.singers, notes) and result.missing.size == chord.size
+  claim every at, count in result.missing { count == lack(result.division, chord, seats, at) }
+  claim result.missing.sum() == shortfall(result.division, chord, seats)
+  claim every other: Division {
+    if is_division(other, choir.singers, notes) {
+      shortfall(result.division, chord, seats) <= shortfall(other, chord, seats)
+    }
+  }
+
+  var placed = List<Size?>(), missing = copy seats
   for done, singer in choir.singers {
     invariant placed.size == done and missing.size == chord.size
     invariant is_division(placed, choir.singers[..done], notes)
-    invariant every at in 0..chord.size {
-      missing[at] == wanted[chord[at]] - voices_on(placed, chord[at])
-    }
+    invariant every at in 0..chord.size { missing[at] == seats[at] - voices_on(placed, chord[at]) }
+    invariant loses_nothing(placed, choir.singers, notes, chord, seats)
 
-    invariant if is_possible { can_complete(placed, choir.singers, notes, chord, wanted) }
-
+    position = lowest_open_note(singer, notes, chord, missing)
+    proof lowest_is_safe(placed, position, choir, notes, chord, seats)
     var choice: Size? = none
-    if lowest_open_note(singer, notes, chord, missing) is some(position) {
-      missing[position] -= 1
-      choice = chord[position]
+    if position is some(at) {
+      missing[at] -= 1
+      choice = chord[at]
     }
 
-    proof lowest_is_safe(placed, choice, choir, notes, chord, wanted)
     placed.push(choice)
   }
 
-  if missing.all(count => count == 0) { placed } else { none }
+  Seating { division: placed, missing }
 }
 
 // Returns the position in `chord` of the singer's lowest note that's still missing a voice.

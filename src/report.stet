@@ -115,13 +115,19 @@ fn Report.shortage(self, index: Size) -> List<Text> {
   ["{voices} of {@coverage.minimum}", reason]
 }
 
-// Names the other notes that have a call on these singers while a note sounds.
+// Names the other notes that have a call on these singers while a note sounds. A required note has
+// one on an optional note's singers, whatever its own count is.
 fn Report.rivals(self, index: Size, in_range: [Singer]) -> List<Text> {
   note = @piece.notes[index]
   var found = List<Text>()
   for other in @piece.overlapping(note) {
     rival = @piece.notes[other]
-    gives_way = @coverage.voices[other] == 0 or (rival.is_optional and not note.is_optional)
+    gives_way = if rival.is_optional == note.is_optional {
+      @coverage.voices[other] == 0
+    } else {
+      rival.is_optional
+    }
+
     if other != index and not gives_way and in_range.any(singer => can_sing(singer, rival)) {
       found.push_unique("{rival.part_name} {rival.sounding()}")
     }

@@ -70,3 +70,15 @@ pub fn Score.chord_at(self, tick: Size) -> List<Size> { @sounding_during(tick, t
 pub fn Score.overlapping(self, note: Note) -> List<Size> {
   @sounding_during(note.start, note.end - 1)
 }
+
+// Returns the first tick after `tick` at which a note starts or ends, or else `limit`.
+pub fn Score.next_change(self, tick: Size, limit: Size) -> Size {
+  proved require tick < limit
+  claim tick < result <= limit
+  claim every note in @notes { not (tick < note.start < result or tick < note.end < result) }
+
+  entering = @notes.get(@notes.partition_point(note => note.start <= tick))
+  var next = min(limit, entering?.start else limit)
+  for index in @chord_at(tick) { next = min(next, @notes[index].end) }
+  next
+}

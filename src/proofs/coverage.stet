@@ -5,17 +5,30 @@ spec fn is_at_least(more: [Size], voices: [Size]) -> Bool {
   more.size == voices.size and every index in 0..voices.size { more[index] >= voices[index] }
 }
 
-// Whether a note can't have more than `most` voices unless some note loses one.
-spec fn is_limit(piece: Score, choir: Choir, voices: [Size], index: Int, most: Int) -> Bool {
+spec fn is_fair(piece: Score, choir: Choir, voices: [Size], minimum: Int) -> Bool {
+  can_supply(piece, choir, voices) and can_spare(piece, choir, voices, minimum)
+}
+
+// Whether a note can't be allowed more than `most` voices unless some note loses one.
+spec fn is_limit(
+  piece: Score,
+  choir: Choir,
+  voices: [Size],
+  index: Int,
+  minimum: Int,
+  most: Int,
+) -> Bool {
   0 <= index < voices.size and every more: List<Size> {
-    if can_supply(piece, choir, more) and is_at_least(more, voices) { more[index] <= most }
+    if allows(piece, choir, more, index, minimum) and is_at_least(more, voices) {
+      more[index] <= most
+    }
   }
 }
 
 // Whether a note has the minimum, or else all that it can get.
 spec fn is_settled(piece: Score, choir: Choir, voices: [Size], index: Int, minimum: Int) -> Bool {
   0 <= index < voices.size
-    and (voices[index] >= minimum or is_limit(piece, choir, voices, index, voices[index]))
+    and (voices[index] >= minimum or is_limit(piece, choir, voices, index, minimum, voices[index]))
 }
 
 // Whether there's a division when a note starts, and whenever another enters while it's held.
@@ -65,9 +78,9 @@ proof fn entries_are_hardest(piece: Score, choir: Choir, voices: [Size], index: 
   entries_are_hardest(piece, choir, voices, index, tick - 1)
 }
 
-proof fn choir_is_a_limit(piece: Score, choir: Choir, voices: [Size], index: Size) {
+proof fn choir_is_a_limit(piece: Score, choir: Choir, voices: [Size], index: Size, minimum: Int) {
   require voices.size == piece.notes.size and index < voices.size
-  claim is_limit(piece, choir, voices, index, choir.singers.size)
+  claim is_limit(piece, choir, voices, index, minimum, choir.singers.size)
 
   prove every more: List<Size> {
     if can_supply(piece, choir, more) { more[index] <= choir.singers.size }
@@ -82,12 +95,13 @@ proof fn refusal_is_a_limit(
   voices: [Size],
   refused: [Size],
   index: Size,
+  minimum: Int,
 ) {
   require refused.size == voices.size
     and index < voices.size
-    and not can_supply(piece, choir, refused)
+    and not allows(piece, choir, refused, index, minimum)
   require every at in 0..voices.size { at == index or refused[at] == voices[at] }
-  claim is_limit(piece, choir, voices, index, refused[index] - 1)
+  claim is_limit(piece, choir, voices, index, minimum, refused[index] - 1)
 }
 
 // If the piece can be covered, the counts that do so show that no short note was at its limit.
@@ -114,7 +128,8 @@ proof fn verdict_is_exact(piece: Score, choir: Choir, minimum: Minimum, voices: 
 
 // A note that's refused while only those that outrank it have voices has lost to one of them.
 proof fn limit_is_outranked(index: Int, piece: Score, choir: Choir, voices: [Size], minimum: Int) {
-  require voices.size == piece.notes.size and is_limit(piece, choir, voices, index, minimum - 1)
+  require voices.size == piece.notes.size
+    and is_limit(piece, choir, voices, index, minimum, minimum - 1)
   require every rival, count in voices {
     count == 0 or outranks(rival, index, piece, voices, minimum)
   }

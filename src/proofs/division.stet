@@ -1,107 +1,185 @@
-// Why `divide` never has to undo a choice.
+// Why `fill_most` never has to undo a choice.
 part of division
 
-spec fn completes(
-  whole: [Size?],
-  placed: [Size?],
-  singers: [Singer],
-  notes: [Note],
-  chord: [Size],
-  wanted: [Size],
-) -> Bool {
-  is_division(whole, singers, notes) and fills(whole, chord, wanted) and placed.is_prefix_of(whole)
+spec fn completes(whole: [Size?], placed: [Size?], singers: [Singer], notes: [Note]) -> Bool {
+  is_division(whole, singers, notes) and placed.is_prefix_of(whole)
 }
 
-// Whether the remaining singers can still fill the chord, once the first have been `placed`.
+// Whether the remaining singers can leave at most `most` seats empty, once the first are `placed`.
 spec fn can_complete(
   placed: [Size?],
   singers: [Singer],
   notes: [Note],
   chord: [Size],
-  wanted: [Size],
+  seats: [Size],
+  most: Int,
 ) -> Bool {
-  any whole: Division { completes(whole, placed, singers, notes, chord, wanted) }
+  any whole: Division {
+    completes(whole, placed, singers, notes) and shortfall(whole, chord, seats) <= most
+  }
 }
 
-spec fn is_open(note: Int, singer: Singer, placed: [Size?], notes: [Note], wanted: [Size]) -> Bool {
-  0 <= note < notes.size
-    and note < wanted.size
-    and voices_on(placed, note) < wanted[note]
-    and can_sing(singer, notes[note])
+// Whether those who are `placed` still allow as few empty seats as any division has.
+spec fn loses_nothing(
+  placed: [Size?],
+  singers: [Singer],
+  notes: [Note],
+  chord: [Size],
+  seats: [Size],
+) -> Bool {
+  every other: Division {
+    if is_division(other, singers, notes) {
+      can_complete(placed, singers, notes, chord, seats, shortfall(other, chord, seats))
+    }
+  }
 }
 
-spec fn is_lowest_open(
-  choice: Size?,
+spec fn is_open(
+  at: Int,
   singer: Singer,
   placed: [Size?],
   notes: [Note],
   chord: [Size],
-  wanted: [Size],
+  seats: [Size],
 ) -> Bool {
-  chosen = choice
-    else return every note in chord { not is_open(note, singer, placed, notes, wanted) }
-  chord.has(chosen) and is_open(chosen, singer, placed, notes, wanted) and every note in chord {
-    if is_open(note, singer, placed, notes, wanted) {
-      notes[chosen].height() <= notes[note].height()
+  0 <= at < chord.size == seats.size
+    and chord[at] < notes.size
+    and voices_on(placed, chord[at]) < seats[at]
+    and can_sing(singer, notes[chord[at]])
+}
+
+spec fn is_lowest_open(
+  position: Size?,
+  singer: Singer,
+  placed: [Size?],
+  notes: [Note],
+  chord: [Size],
+  seats: [Size],
+) -> Bool {
+  chosen = position
+    else return every at in 0..chord.size { not is_open(at, singer, placed, notes, chord, seats) }
+  is_open(chosen, singer, placed, notes, chord, seats) and every at in 0..chord.size {
+    if is_open(at, singer, placed, notes, chord, seats) {
+      notes[chord[chosen]].height() <= notes[chord[at]].height()
     }
   }
+}
+
+spec fn note_at(position: Size?, chord: [Size]) -> Size? {
+  if position is some(at) and at < chord.size { chord[at] } else { none }
 }
 
 proof fn lowest_is_safe(
   placed: [Size?],
-  choice: Size?,
+  position: Size?,
   choir: Choir,
   notes: [Note],
   chord: [Size],
-  wanted: [Size],
+  seats: [Size],
 ) {
   require placed.size < choir.singers.size
-  require is_lowest_open(choice, choir.singers[placed.size], placed, notes, chord, wanted)
-  claim if can_complete(placed, choir.singers, notes, chord, wanted) {
-    can_complete(placed + [choice], choir.singers, notes, chord, wanted)
-  }
+    and is_chord_of(chord, notes)
+    and seats.size == chord.size
+  require is_lowest_open(position, choir.singers[placed.size], placed, notes, chord, seats)
+  require loses_nothing(placed, choir.singers, notes, chord, seats)
+
+  spec longer = placed + [note_at(position, chord)]
+  claim loses_nothing(longer, choir.singers, notes, chord, seats)
 
   prove every whole: Division {
-    if completes(whole, placed, choir.singers, notes, chord, wanted) {
-      can_complete(placed + [choice], choir.singers, notes, chord, wanted)
+    if completes(whole, placed, choir.singers, notes) {
+      can_complete(longer, choir.singers, notes, chord, seats, shortfall(whole, chord, seats))
     }
   } by {
-    exchange(whole, placed, choice, choir, notes, chord, wanted)
+    exchange(whole, placed, position, choir, notes, chord, seats)
   }
 }
 
-// Any division can be changed to agree with the next choice. If the note that the singer leaves
-// needs her, she swaps with a later singer of her chosen note.
+// Any division can be changed to agree with the next choice, and be no worse. If the note that the
+// singer leaves needs her, she swaps with a later singer of her chosen note. If there's none, she
+// fills one empty seat and leaves another.
 proof fn exchange(
   whole: Division,
   placed: [Size?],
-  choice: Size?,
+  position: Size?,
   choir: Choir,
   notes: [Note],
   chord: [Size],
-  wanted: [Size],
+  seats: [Size],
 ) {
   require placed.size < choir.singers.size
-  require is_lowest_open(choice, choir.singers[placed.size], placed, notes, chord, wanted)
-  require completes(whole, placed, choir.singers, notes, chord, wanted)
-  claim can_complete(placed + [choice], choir.singers, notes, chord, wanted)
+    and is_chord_of(chord, notes)
+    and seats.size == chord.size
+  require is_lowest_open(position, choir.singers[placed.size], placed, notes, chord, seats)
+  require completes(whole, placed, choir.singers, notes)
+
+  spec choice = note_at(position, chord)
+  claim can_complete(
+    placed + [choice],
+    choir.singers,
+    notes,
+    chord,
+    seats,
+    shortfall(whole, chord, seats),
+  )
 
   next = placed.size
   moved = whole.with_item_at(next, choice)
-  if whole[next] is some(left)
+  prove whole[..next] == placed
+  prove completes(moved, placed + [choice], choir.singers, notes)
+  if whole[next] is some(note)
       and whole[next] != choice
-      and chord.has(left)
-      and voices_on(placed, left) < wanted[left] {
-    chosen = choice else return
-    later = later_singer(whole, next, chosen)
-    prove whole[..next] == placed
-    prove next < later < whole.size and whole[later] == choice
-    prove can_sing(choir.singers[later], notes[left])
-    swapped = moved.with_item_at(later, whole[next])
-    prove completes(swapped, placed + [choice], choir.singers, notes, chord, wanted)
+      and chord.find(note) is some(left)
+      and voices_on(placed, note) < seats[left] {
+    prove is_open(left, choir.singers[next], placed, notes, chord, seats)
+    chosen = position else return
+    if voices_on(placed, chord[chosen]) < voices_on(whole, chord[chosen]) {
+      later = later_singer(whole, next, chord[chosen])
+      prove next < later < whole.size and whole[later] == choice
+      prove can_sing(choir.singers[later], notes[note])
+      swapped = moved.with_item_at(later, whole[next])
+      prove completes(swapped, placed + [choice], choir.singers, notes)
+      no_note_loses(whole, swapped, chord, seats)
+    } else {
+      one_seat_for_another(whole, moved, chord, seats, left, chosen, chord.size)
+    }
   } else {
     prove moved == placed + moved[next..]
-    prove completes(moved, placed + [choice], choir.singers, notes, chord, wanted)
+    no_note_loses(whole, moved, chord, seats)
+  }
+}
+
+proof fn no_note_loses(before: [Size?], after: [Size?], chord: [Size], seats: [Size]) {
+  require every at in 0..chord.size {
+    lack(after, chord, seats, at) <= lack(before, chord, seats, at)
+  }
+
+  claim shortfall(after, chord, seats) <= shortfall(before, chord, seats)
+}
+
+// This is about the chord's first `count` notes.
+proof fn one_seat_for_another(
+  before: [Size?],
+  after: [Size?],
+  chord: [Size],
+  seats: [Size],
+  left: Size,
+  chosen: Size,
+  count: Size,
+) {
+  require every at in 0..count {
+    lack(after, chord, seats, at)
+      <= lack(before, chord, seats, at) + Int(at == left) - Int(at == chosen)
+  }
+
+  claim range_list(0, count).sum(at => lack(after, chord, seats, at))
+    <= range_list(0, count).sum(at => lack(before, chord, seats, at))
+      + Int(left < count)
+      - Int(chosen < count)
+  decreases count
+
+  if count > 0 {
+    one_seat_for_another(before, after, chord, seats, left, chosen, count - 1)
   }
 }
 
