@@ -46,4 +46,5 @@ None.
 - A score with no notes, or a roster with no singers, is refused.
 - Suggestions name no more singers than the minimum. In a passage of overlapping notes, they go to
   covered required notes, then short ones, then optional ones. If one of those groups can't be
-  filled with singers who stay on their notes, the later ones are left open.
+  filled with singers who stay on their notes, the later ones are left open. So are the optional
+  notes, if no way is found to keep back the singers whom the required notes could use.

@@ -141,7 +141,7 @@ come from a limited search, so a section with few singers to spare can get a nee
 Besides fixed examples, the tests draw pieces and choirs at random, with several sections, clefs and
 measures, ties, and unavailable singers. They write those out as files, run the command on them, and
 compare its tables, last line and exit code with a separate, plain checker. They also check that the
-suggestions can be sung.
+suggestions can be sung, and put nobody on an optional note whom the required notes could use.
 
 The proofs don't rule out a crash. Indexes and sums that aren't proved safe are checked as the
 program runs, and a failed check exits with 101 and no verdict.

@@ -4,15 +4,16 @@
 // answer. So it never decides whether a piece passes.
 import random
 import ./coverage { Coverage }
-import ./division { can_sing }
+import ./division { can_sing, fill_most }
 import ./score { Note, Score }
 import ./singers { Choir }
 
 // A passage with no answer costs this many rounds. More would miss fewer answers.
 const max_rounds = 1000
 
-// The order in which notes get their singers. The first two are required notes.
-pub type Priority = covered | short | optional
+// The order in which notes get their singers. The first two are required notes, and the third is
+// what's kept in reserve for them.
+pub type Priority = covered | short | reserved | optional
 
 // Returns the indexes of each note's singers, who are at most as many as its voices. Notes of a
 // lower priority than `down_to` get nobody.
@@ -50,7 +51,12 @@ fn passages(piece: Score) -> List<List<Size>> {
 }
 
 // One singer's way through a passage. Notes go by their positions in the passage from here on.
-type Path { singer: Size, can_sing: List<Bool>, sung: List<Size> = [] }
+type Path {
+  singer: Size,
+  can_sing: List<Bool>,
+  sung: List<Size> = [],
+  kept_for: List<Size> = [],  // her demands in the reserves
+}
 
 type Demand {
   next: Size,  // the first note that starts once this one has ended
@@ -58,7 +64,14 @@ type Demand {
   urgency: Int = 1,
 }
 
-type Search { paths: List<Path>, demands: List<Demand> }
+// A stretch in which the required notes could use more voices than their counts. It has a demand
+// for each of them, as in their fullest division. Anyone who isn't on one of the `optional` notes
+// can meet those, so once they're met, the optional notes have only singers who can be spared.
+type Reserve { seats: List<Seat>, optional: List<Size> }
+type Seat { note: Size, demand: Size }
+
+// There's a demand for each note, and after those come the reserves'.
+type Search { paths: List<Path>, demands: List<Demand>, reserves: List<Reserve> = [] }
 
 fn priority(note: Note, voices: Size, minimum: Int) -> Priority {
   if note.is_optional { :optional } else if voices < minimum { :short } else { :covered }
@@ -81,6 +94,10 @@ fn choose_paths(
       added.push(position)
     }
 
+    if level == :reserved {
+      added = search.add_reserves(choir, Score(none, notes), voices, minimum)
+    }
+
     search = improved(search, settled)
     if search.lacking() > 0 or level == down_to { break }
     settled += added
@@ -101,6 +118,40 @@ fn Search.new(choir: Choir, notes: [Note]) -> Search {
   Search { paths, demands }
 }
 
+// Returns the demands that it adds.
+fn Search.add_reserves(
+  edit self,
+  choir: Choir,
+  passage: Score,
+  voices: [Size],
+  minimum: Int,
+) -> List<Size> {
+  var added = List<Size>(), tick = passage.notes[0].start
+  end = passage.notes.map(note => note.end).max() else panic("a passage has notes")
+  while tick < end {
+    chord = passage.chord_at(tick)
+    tick = passage.next_change(tick, end)
+    optional = chord.filter(note => passage.notes[note].is_optional and voices[note] > 0)
+    if optional.is_empty() { continue }
+
+    required = chord.filter(note => not passage.notes[note].is_optional)
+    most: Size = min(minimum, choir.singers.size)
+    missing = fill_most(choir, passage.notes, required, required.map(_ => most)).missing
+    if missing.sum(count => most - count) == required.sum(note => voices[note]) { continue }
+
+    var seats = List<Seat>()
+    for at, note in required {
+      seats.push(Seat { note, demand: @demands.size })
+      added.push(@demands.size)
+      @demands.push(Demand { next: @demands[note].next, lacking: most - missing[at] })
+    }
+
+    @reserves.push(Reserve { seats, optional })
+  }
+
+  added
+}
+
 fn Search.lacking(self) -> Int { @demands.sum(demand => demand.lacking) }
 
 // In each round, every singer takes the most urgent path that the others leave her. A note that's
@@ -110,7 +161,7 @@ fn improved(take search: Search, settled: [Size]) -> Search {
   var best = copy search, rng = random.new(1)
   for _ in 0..max_rounds {
     if best.lacking() == 0 { break }
-    for edit path in search.paths { path.choose_again(edit search.demands) }
+    for edit path in search.paths { path.choose_again(edit search.demands, search.reserves) }
     keeps_settled = settled.all(position => search.demands[position].lacking == 0)
     if keeps_settled and search.lacking() < best.lacking() { best = search }
     for edit demand in search.demands {
@@ -124,21 +175,36 @@ fn improved(take search: Search, settled: [Size]) -> Search {
   best
 }
 
-// Takes the notes of the greatest total urgency that don't overlap (weighted interval scheduling).
-fn Path.choose_again(edit self, edit demands: List<Demand>) {
+// Takes the notes of the greatest total worth that don't overlap (weighted interval scheduling),
+// and a seat in each reserve where those leave her off the optional notes.
+fn Path.choose_again(edit self, edit demands: List<Demand>, reserves: [Reserve]) {
   for position in @sung { demands[position].lacking += 1 }
+  for position in @kept_for { demands[position].lacking += 1 }
   @sung.clear()
+  @kept_for.clear()
 
-  var best_from = List.filled(demands.size + 1, 0)
-  for position, demand in reverse demands {
+  // A note is worth its urgency, less that of the seats which she'd give up for it. Most passages
+  // have no reserves, so that list is only made if there's a seat.
+  notes = @can_sing.size
+  var forgone = List<Int>()
+  choices = reserves.map(reserve => @most_urgent(reserve, demands))
+  for index, choice in choices {
+    seat = choice else continue
+    forgone.grow_to(notes, 0)
+    for note in reserves[index].optional { forgone[note] += demands[seat].urgency }
+  }
+
+  var best_from = List.filled(notes + 1, 0)
+  for position, demand in reverse demands[..notes] {
     best_from[position] = best_from[position + 1]
     if @can_sing[position] and demand.lacking > 0 {
-      best_from[position] = max(best_from[position], demand.urgency + best_from[demand.next])
+      worth = demand.urgency - (forgone.get(position) else 0)
+      best_from[position] = max(best_from[position], worth + best_from[demand.next])
     }
   }
 
   var at = 0
-  while at < demands.size {
+  while at < notes {
     if best_from[at] == best_from[at + 1] {
       at += 1
     } else {
@@ -147,4 +213,27 @@ fn Path.choose_again(edit self, edit demands: List<Demand>) {
       at = demands[at].next
     }
   }
+
+  for index, choice in choices {
+    seat = choice else continue
+    if reserves[index].optional.any(note => @sings(note)) { continue }
+    @kept_for.push(seat)
+    demands[seat].lacking -= 1
+  }
+}
+
+// Returns the most urgent of a reserve's demands that she could help to meet.
+fn Path.most_urgent(self, reserve: Reserve, demands: [Demand]) -> Size? {
+  var best: Size? = none
+  for seat in reserve.seats {
+    if demands[seat.demand].lacking == 0 or not @can_sing[seat.note] { continue }
+    if best is some(other) and demands[other].urgency >= demands[seat.demand].urgency { continue }
+    best = seat.demand
+  }
+
+  best
+}
+
+fn Path.sings(self, note: Size) -> Bool {
+  @sung.get(@sung.partition_point(each => each < note)) == note
 }

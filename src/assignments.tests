@@ -55,6 +55,19 @@ test "the one singer who reaches a short note isn't suggested for an optional on
   expect suggested("[C4 D4~] [D4 C5?]", "Ann,C4,D5 Bea,G4,A5") == ["Ann", "", "Bea"]
 }
 
+test "a singer isn't spare if a trade would let the required notes use her" {
+  // Bea can't reach the E5, but on the C5 she'd free Ann for it. Cat is no help.
+  expect suggested("G5 C5 | E5:2 | r C4?", "Ann,C5,A5 Bea,C4,C5 Cat,C4,C4")[3] == "Cat"
+  expect suggested("G5 C5 | E5:2 | r C4?", "Ann,C5,A5 Bea,C4,C5")[3] == ""
+}
+
+test "optional notes share those who can be spared, and don't take them all" {
+  // The E5 needs one of Ann and Bea, and only Ann can sing the C6.
+  music = "[G5 F5] r | E5:2 | r [C5? C6?]"
+  ranges = each("Ann,C5,C6 Bea,C5,A5 Cat,C5,C5", "Cat,C5,C5 Bea,C5,A5 Ann,C5,C6")
+  expect suggested(music, ranges)[2..] == ["", "Cat", "Ann"]
+}
+
 test "later groups are left open while a covered note is, even if someone is free for them" {
   ranges = "Ann,D4,A5 Bea,C4,F5 Cat,C7,C7"
   expect suggested("E5:2 | A5 C4 | C7?:2", ranges) == ["", "Ann", "", "Bea"]

@@ -31,3 +31,19 @@ code=0
 "$PROGRAM" score roster --min-voices 26 > out || code=$?
 [ "$code" = 1 ]
 tail -n 1 out | grep -q '^FAIL: .* in 2,000 measures'
+
+# A held note is short in every 50th measure, and has first call on the singers in all the others.
+awk 'BEGIN {
+  print "part L: Section 0, treble\npart H: Section 0, treble"
+  for (m = 1; m <= 2000; m++) {
+    print "measure " m
+    print "L:", (m % 50 == 1 ? "[E5 D5 C5]:2" : "C5 [B4 " substr("DEFG", m % 4 + 1, 1) "4?]")
+    print "H: A4:2" (m % 50 ? "~" : "")
+  }
+}' > score
+
+code=0
+"$PROGRAM" score roster --min-voices 20 --assign > out || code=$?
+[ "$code" = 1 ]
+[ "$(grep -c ' 10 of 20 .* shared with H A4, L B4$' out)" = 1960 ]
+[ "$(grep -c 'left open' out)" = 0 ]
