@@ -97,6 +97,31 @@ test "a fraction with two slashes isn't taken for a comment" {
     == ["1 S C5 0..1"]
 }
 
+const pause = "// starts a comment, so the music after it wouldn't be checked; leave out a pause mark, or put a word in the comment"
+
+test "a pause mark doesn't hide the rest of the measure" {
+  expect refusal("measure 1\nS: C5:2 // C6:2\nT: E4:2 // E4:2") == "line 4: {pause}"
+  music = each(
+    "C5:2 // [C6 A5] r // after the pause",
+    "C5 // r",
+    "C5 // clef=bass C4?:2~",
+    "C5 // breathe // C6",
+    "C5 /// C6",
+    "C5:2//C6:2",
+    "// C5",
+    "C5 //\u{a0}C6\u{a0}",
+  )
+  expect refusal("measure 1\n S : {music}") == "line 4: {pause}"
+}
+
+test "a comment that isn't just music, or isn't on a part's line, is skipped" {
+  comment = each("", " C6 in the first edition", " clef=bass", " // ", " [C6", " C6, D6", " T: C6")
+  expect notes_of("measure 1\nS: C5 //{comment}") == ["1 S C5 0..1"]
+  expect notes_of(
+    "title Ave // C6\npart A: Alto, treble // G3 D5\nmeasure 1 // C6\n// C6\n // T: C5 // C6\nS: C5"
+  ) == ["1 S C5 0..1"]
+}
+
 fn twelfths(ticks: Size) -> Int {
   expect ticks * 12 % ticks_per_beat == 0
   ticks * 12 / ticks_per_beat
