@@ -118,7 +118,8 @@ pub fn draw_score(edit rng: Rng) -> DrawnScore {
   for line in lines {
     text += pick(edit rng, ["", "", "\t ", "\n", "// S: C7\n"])
     text += line_text(edit rng, line, notes)
-    text += pick(edit rng, ["\n", "\r\n", " \n", " // C7\n"])
+    comment = if line is :music(_, _) { " // C7 at first\n" } else { " // C7\n" }
+    text += pick(edit rng, ["\n", "\r\n", " \n", comment])
   }
 
   DrawnScore { text, notes: notes.sorted_by(note => note.start) }

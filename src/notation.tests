@@ -172,6 +172,18 @@ test "no kind of line break hides a note" (seed: u64) {
   }
 }
 
+test "a pause mark never hides a note, wherever it's put after a line has begun" (seed: u64) {
+  var rng = random.new(seed)
+  piece = draw_score(edit rng)
+  for (at, key) in unicode.char_indices(piece.text) {
+    (above, begun) = piece.text[..at].cut_last('\n')
+    if not key.is_space() or (begun else above).is_blank() { continue }
+    for mark in ["//", " //", " // //"] {
+      expect_none_hidden(piece, "{piece.text[..at]}{mark}{piece.text[at..]}")
+    }
+  }
+}
+
 test "whatever a part is called, its music is read or the score is refused" {
   spaces = ["", " ", "\t", "\u{a0}", "\u{3000}", "\u{feff}"]
   word = each("title", "part", "measure", "S")
