@@ -70,6 +70,12 @@ S: [G5 E5]:4
 | `clef=bass` | A change of clef, which lasts until the next one. |
 | `// …` | A comment. It can't come right after a digit, where it may be a mistyped fraction. |
 
+`//` isn't a pause mark, so leave those out. On a part's line, a `//` is refused if it's followed by
+nothing but music, with at least one note, rest or divisi, up to the next `//` or the line's end. So
+`S: C5 // C6` is refused, but `S: C5 // C6 in the first edition` has a comment, and a whole line can
+be commented out. Music that has a word or a typing mistake in it is taken for a comment too, and
+isn't checked.
+
 The clefs `treble`, `bass` and `c_clef` sound as written. `treble8vb` (the tenors' usual clef) and
 `bass8vb` sound an octave lower, and `treble8va` and `bass8va` an octave higher.
 

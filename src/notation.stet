@@ -45,6 +45,11 @@ pub fn parse(text: Str) -> Score {
     invariant reader.is_faithful() and spells_lines(lines[..index], reader.statements)
 
     reader.line = index + 1
+    if reader.hides_music(line) {
+      message = "// starts a comment, so the music after it wouldn't be checked; leave out a pause mark, or put a word in the comment"
+      fail Mistake { message, line: reader.line }
+    }
+
     reader.read_line(without_comment(line)) catch e {
       fail Mistake { ..e, line: e.line else reader.line }
     }
@@ -59,6 +64,20 @@ pub fn parse(text: Str) -> Score {
   piece = Score(reader.title, reader.notes)
   proof reading_is_complete(finished, piece)
   piece
+}
+
+// Whether this is a part's line, and has just music after some //, which is how a pause is marked.
+fn Reader.hides_music(self, line: Str) -> Bool {
+  (kept, some(comment)) = line.cut_text("//") else return false
+  (name, some(_)) = unicode.trim(kept).cut(':') else return false
+
+  // A third slash makes a // with the second.
+  @parts.has(name.trim()) and comment.split_text("//").any(text => is_music(text.trim_prefix("/")))
+}
+
+fn is_music(text: Str) -> Bool {
+  found = parse_events(unicode.trim(text)) catch _ { return false }
+  found.any(event => event is :chord(_, _))
 }
 
 // Refuses a line where what's skipped may have been meant as music.
