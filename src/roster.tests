@@ -99,6 +99,20 @@ test "a roster needs its columns and a singer" {
   expect refusal(header + " \n,,\n") == "the roster has no singers"
 }
 
+const ditto =
+  `a " by itself would open a quoted cell, and can't stand for "ditto"; write the value out`
+
+test "ditto marks are refused, and don't swallow a singer" {
+  expect refusal("""
+    name,section,lowest,highest,available,town
+    Ann,Soprano,C4,A5,yes,Leeds
+    Bea,Soprano,C4,A5,yes,"
+    Cat,Soprano,C4,G5,yes,"
+
+    """)
+    == "line 3: {ditto}"
+}
+
 test "a drawn choir is read back singer for singer" (seed: u64) {
   var rng = random.new(seed)
   choir = draw_roster(edit rng)
