@@ -113,6 +113,56 @@ test "ditto marks are refused, and don't swallow a singer" {
     == "line 3: {ditto}"
 }
 
+test "the first ditto mark in any cell is refused, and without one every singer is read" (
+  seed: u64,
+) {
+  var rng = random.new(seed)
+  separator = each(",", ";", "\t", "|")
+
+  // Most of these have a quote beside a separator or a line's end, as a ditto mark does.
+  others = [
+    "",
+    "Leeds",
+    `""`,
+    `""""`,
+    `"1 High St,\nLeeds"`,
+    `"a,"`,
+    `"a\n"`,
+    `""",a"`,
+    `"a,"",\n""\n"`,
+    `" a"`,
+    `" "`,
+  ].map(cell => cell.replace(",", separator).replace(`\n`, "\n"))
+  singers = 1 + rng.below(4)
+  var text: Text = ["", "\u{feff}"][rng.below(2)], first: Int? = none
+  for number in 0..=singers {
+    var cells: List<Text> = if number == 0 {
+      columns
+    } else {
+      ["Zoë {number}", "Alto", "G3", "D5", "yes"]
+    }
+
+    cells.insert(0, others[rng.below(others.size)])
+    cells.push(others[rng.below(others.size)])
+    if number > 0 { text += ["\n", "\r\n", "\n\n"][rng.below(3)] }
+    for position, cell in cells {
+      if position > 0 { text += separator }
+      if rng.below(20) > 0 {
+        text += cell
+      } else {
+        first = first else (text.count("\n") + 1)
+        text += "\"" + ["", " ", "  ", "\u{a0}"][rng.below(4)]
+      }
+    }
+  }
+
+  if first is some(line) {
+    expect refusal(text) == "line {line}: {ditto}"
+  } else {
+    expect parse(text).singers.size == singers
+  }
+}
+
 test "a drawn choir is read back singer for singer" (seed: u64) {
   var rng = random.new(seed)
   choir = draw_roster(edit rng)
