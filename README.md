@@ -44,6 +44,10 @@ Ian,Tenor,Bb2,F4,no
 C4 is middle C. Give a range as it sounds; both ends are included. Each name may appear only once,
 and a singer counts only toward the parts of her own section.
 
+Ditto marks aren't read, so write each value out. In any column, a `"` that opens a cell is refused
+if the separator or the line's end comes next, apart from spaces. So a quoted cell can't begin with
+either of those.
+
 ## The score
 
 ```text

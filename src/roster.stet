@@ -30,7 +30,14 @@ pub fn parse(text: Str) -> Choir {
 fn read_singers(text: Str) -> List<Singer> {
   claim if succeeds { are_different_people(result) }
 
-  var rows = csv.reader(text, find_separator(text))
+  separator = find_separator(text)
+  if first_ditto_line(text, separator) is some(line) {
+    message =
+      `a " by itself would open a quoted cell, and can't stand for "ditto"; write the value out`
+    fail Mistake { message, line }
+  }
+
+  var rows = csv.reader(text, separator)
   headings = read_headings(edit rows)
   for column in columns {
     if not headings.has(column) {
@@ -64,13 +71,36 @@ fn read_singers(text: Str) -> List<Singer> {
   listed
 }
 
-// Goes by the headings that are needed, since other columns may be full of other separators.
+// Goes by the headings that are needed, since other columns may be full of other separators. A
+// ditto mark among the headings can hide them all, so it breaks a tie.
 fn find_separator(text: Str) -> csv.Separator {
   separators.max_by(separator => {
     var rows = csv.reader(text, separator)
-    headings = read_headings(edit rows) catch _ { return 0 }
-    columns.count(column => headings.has(column))
+    headings = read_headings(edit rows) catch _ { [] }
+    ditto_line = first_ditto_line(text, separator) else Int.max_value()
+    (columns.count(column => headings.has(column)), -ditto_line)
   }) else panic("there are separators")
+}
+
+// Looks for a quote that opens a cell and has only spaces before the separator or the line's end. A
+// CSV reader would take all that follows it, up to the next quote, for that one cell.
+fn first_ditto_line(text: Str, separator: csv.Separator) -> Int? {
+  var line = 1
+  var starts_cell = true
+  var is_quoted_cell = false
+  var is_in_quotes = false
+  var may_be_ditto = false
+  for char in text.trim_prefix("\u{feff}").chars {
+    ends_cell = char == Char(separator) or char == '\n'
+    if may_be_ditto and ends_cell { return line }
+    if char == '\n' { line += 1 }
+    if starts_cell { is_quoted_cell = char == '"' }
+    if is_quoted_cell and char == '"' { is_in_quotes = not is_in_quotes }
+    may_be_ditto = if starts_cell { is_quoted_cell } else { may_be_ditto and char.is_space() }
+    starts_cell = ends_cell and not is_in_quotes
+  }
+
+  if may_be_ditto { line } else { none }
 }
 
 fn read_headings(edit rows: csv.Reader) -> List<Text> {

@@ -65,7 +65,12 @@ fn is_taken_for_zoe(name: Str) -> Bool {
 }
 
 test "a name is the same with any space or invisible character in it" {
-  for space in chars_with("White_Space") { expect is_taken_for_zoe("{space}Zoë{space}Lee{space}") }
+  for space in chars_with("White_Space") {
+    // A quote with the line's end right after it is a ditto mark.
+    before = if space == '\n' { "" } else { "{space}" }
+    expect is_taken_for_zoe("{before}Zoë{space}Lee{space}")
+  }
+
   for unseen in chars_with("Default_Ignorable_Code_Point") {
     expect is_taken_for_zoe("{unseen} Z{unseen}oe{unseen}\u{308} {unseen} Lee{unseen}")
   }
@@ -111,6 +116,11 @@ test "ditto marks are refused, and don't swallow a singer" {
 
     """)
     == "line 3: {ditto}"
+}
+
+test "a stray quote doesn't make a later cell's closing quote a ditto mark" {
+  expect refusal(header + "Ann 5'6\",Alto,G3,D5,yes\n\"Bea,\",Alto,G3,D5,yes")
+    .starts_with("line 2: ")
 }
 
 test "the first ditto mark in any cell is refused, and without one every singer is read" (
