@@ -206,6 +206,40 @@ test "a singer who's of no use to the required notes is free for an optional one
   })
 }
 
+test "a phone's apostrophe matches a plain one, among comments and quoted cells" with scenarios {
+  stdout = """
+    Each note needs 3 voices.
+      Children's: 3 of 3 available
+
+    PASS: every required note has enough voices.
+
+    """
+  with_tool(() => {
+    write_file(
+      "score",
+      """
+        part C: Children's, treble
+        measure 1
+        // C: C7:2
+        C: C5:2 // C6 in the first edition
+        measure 2
+        C: D5:2 //
+
+        """,
+    )
+    write_file(
+      "roster",
+      [
+        "name,section,lowest,highest,available,address",
+        "Ann,Children’s,C4,A5,yes,\"1 High St,\nLeeds\"",
+        `Bea,Children's,C4,A5,yes,""""`,
+        `Cat,Children's,C4,G5,yes,""`,
+      ].join("\n"),
+    )
+    expect run_command("score roster -m 3") == CommandResult { exit_code: 0, stdout }
+  })
+}
+
 data Drawn { notes: List<DrawnNote>, singers: List<DrawnSinger> }
 
 // Writes a drawn piece and choir to the files `score` and `roster`.

@@ -51,6 +51,11 @@ test "an invisible character doesn't make a second singer or section" {
   expect parse(header + "Ann,\u{200e}Al\u{ad}to,G3,D5,yes").singers[0].section.key == "alto"
 }
 
+test "a phone's apostrophe doesn't make a second singer" {
+  expect refusal(header + "Ann O'Neil,Soprano,C4,A5,yes\nAnn O’Neil,Soprano,C4,A5,yes")
+    == "line 3: Ann O’Neil is listed twice; if these are two people, give them different names"
+}
+
 fn chars_with(property: Str) -> List<Char> {
   var found = List<Char>()
   for range in (unicode.property_ranges(property) else panic("a known property")).chunks(2) {
