@@ -240,6 +240,33 @@ test "a phone's apostrophe matches a plain one, among comments and quoted cells"
   })
 }
 
+test "any apostrophe matches any other in a name, which is printed as it was typed" with scenarios {
+  marks = ["'", "\u{2018}", "\u{2019}", "\u{2bc}"]
+  with_tool(() => {
+    for one in marks {
+      write_file("score", "part C: L{one}Children{one}s, treble\nmeasure 1\nC: C5")
+      for other in marks {
+        roster =
+          "name,section,lowest,highest,available\nO{other}Neil,L{one}Children{other}s,C4,A5,y"
+        write_file("roster", roster)
+        stdout = run_command("score roster --assign").stdout
+        expect stdout.contains("  L{one}Children{one}s: 1 of 1 available\n")
+        expect stdout.contains("  C5  O{other}Neil\n")
+
+        write_file("roster", roster + "\nO{one}Neil,Alto,G3,D5,y")
+        ran = run_command("score roster")
+        expect ran.exit_code == 2 and ran.stderr.contains("O{one}Neil is listed twice")
+      }
+
+      write_file(
+        "roster",
+        "name,section,lowest,highest,available\nO{one}Neil,A,C4,A5,y\nONeil,A,C4,A5,y",
+      )
+      expect run_command("score roster").stdout.contains("  A: 2 of 2 available")
+    }
+  })
+}
+
 data Drawn { notes: List<DrawnNote>, singers: List<DrawnSinger> }
 
 // Writes a drawn piece and choir to the files `score` and `roster`.
