@@ -33,8 +33,9 @@ None.
   optional, or neither is.
 - Two parts of a section in unison are two notes, and each needs its own singers. One divisi can't
   have the same pitch twice.
-- Singers' and sections' names ignore case, extra spaces and invisible characters. Parts' names and
-  pitches don't.
+- Singers' and sections' names ignore case, extra spaces and invisible characters, and take ‘, ’ and
+  ʼ (U+2018, U+2019 and U+02BC) for a plain apostrophe. Parts' names and pitches don't. Names are
+  printed as they were typed.
 - A part's name can't begin with the word `title`.
 - A section that has notes but no singers fails on its required notes, and isn't an input error. The
   report points out any section that has notes but no singers, or singers but no notes.

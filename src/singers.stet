@@ -7,11 +7,15 @@ pub type Section { pub readonly name: Text, pub readonly key: Text }
 
 pub fn Section.new(name: Str) -> Section { Section { name, key: name_key(name) } }
 
-// Ignores case, extra spaces, and the no-break spaces and invisible marks of pasted text.
+// Ignores case, extra spaces, the no-break spaces and invisible marks of pasted text, and which
+// apostrophe a keyboard types.
 pub fn name_key(name: Str) -> Text {
   visible = unicode.split_where(name, unicode.is_default_ignorable).join("")
-  unicode.words(unicode.name_key(visible)).join(" ")
+  plain = unicode.split_where(unicode.name_key(visible), is_other_apostrophe).join("'")
+  unicode.words(plain).join(" ")
 }
+
+fn is_other_apostrophe(char: Char) -> Bool { char is '\u{2018}' | '\u{2019}' | '\u{2bc}' }
 
 pub data Singer { name: Text, section: Section, lowest: Pitch, highest: Pitch, is_available: Bool }
 
