@@ -29,6 +29,7 @@ test "of two notes that compete, the one that starts first is covered, then the 
 test "an optional note gives way to a required one that starts later or is short anyway" {
   expect counted("E5?:2 | r C5", "Ann,C4,A5", 1) == [0, 1]
   expect counted("[C5? A5]", "Ann,C4,A5 Bea,C4,F5", 2) == [1, 1]
+  expect counted("C5:2 r | r C5:2 | r:2 C5?", "Ann,C5,C5", 1) == [1, 0, 0]
 }
 
 test "the required notes are rearranged to cover an optional one" {
@@ -71,6 +72,59 @@ fn model_can_sing(people: [SmallSinger], notes: [SmallNote], wanted: fn(Int) -> 
   true
 }
 
+// Returns the most voices that the required notes get at one beat, of every way to put the singers
+// on the notes that leaves no optional one lacking. It's none if there's no such way.
+fn model_most_required(
+  people: [SmallSinger],
+  notes: [SmallNote],
+  edit lacking: List<Int>,
+  beat: Int,
+) -> Int? {
+  var open = List<Int>()
+  for index, note in notes {
+    if lacking[index] > 0 and note.start <= beat <= note.start + note.extra_length {
+      open.push(index)
+    }
+  }
+
+  singer = people.first()
+    else return if open.any(index => notes[index].is_optional) { none } else { 0 }
+  var totals = List<Int>()
+  if model_most_required(people[1..], notes, edit lacking, beat) is some(rest) { totals.push(rest) }
+  for index in open {
+    note = notes[index]
+    if (note.step - singer.one_end) * (note.step - singer.other_end) > 0 { continue }
+    lacking[index] -= 1
+    if model_most_required(people[1..], notes, edit lacking, beat) is some(rest) {
+      totals.push(rest + Int(not note.is_optional))
+    }
+
+    lacking[index] += 1
+  }
+
+  totals.max()
+}
+
+// Whether the required notes can have as many voices with the optional ones as without them.
+fn model_can_spare(
+  people: [SmallSinger],
+  notes: [SmallNote],
+  minimum: Int,
+  wanted: fn(Int) -> Int,
+) -> Bool {
+  var alone = notes.map(note => if note.is_optional { 0 } else { minimum })
+  var both =
+    List.filled_by(notes.size, at => if notes[at].is_optional { wanted(at) } else { minimum })
+  for beat in 0..7 {
+    if model_most_required(people, notes, edit both, beat)
+        != model_most_required(people, notes, edit alone, beat) {
+      return false
+    }
+  }
+
+  true
+}
+
 test "agrees with trying every division" (
   people: SmallChoir,
   drawn: SmallScore,
@@ -80,12 +134,15 @@ test "agrees with trying every division" (
   choir = small_choir(people)
   voices = assess(small_score(notes), choir, minimum).voices
   expect model_can_sing(people, notes, index => voices[index])
+  expect model_can_spare(people, notes, minimum, index => voices[index])
 
   var required = List<Size>()
   for index, note in notes {
     if not note.is_optional { required.push(voices[index]) }
     if voices[index] < minimum {
-      expect not model_can_sing(people, notes, other => voices[other] + Int(other == index))
+      more = List.filled_by(voices.size, other => voices[other] + Int(other == index))
+      expect not model_can_sing(people, notes, other => more[other])
+        or (note.is_optional and not model_can_spare(people, notes, minimum, other => more[other]))
     }
   }
 
