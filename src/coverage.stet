@@ -249,9 +249,6 @@ fn share_out(
   spec covered = voices
   for index, note in piece.notes {
     invariant is_at_least(voices, covered)
-    invariant every at, each in piece.notes {
-      each.is_optional == is_optional or voices[at] == (old voices)[at]
-    }
 
     // Counts only rise, so a note that is at its limit stays there.
     invariant every at in 0..index {
@@ -415,9 +412,6 @@ fn can_spare_during(
 
   var tick = note.start
   while tick < note.end {
-    invariant note.start <= tick
-      and every earlier in note.start..tick { can_spare_at(piece, choir, voices, minimum, earlier) }
-
     if not has_spare_singers_at(piece, choir, voices, minimum, tick) { return false }
     next = piece.next_change(tick, note.end)
     proof same_chord_is_spared(piece, choir, voices, minimum, tick, next)

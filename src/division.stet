@@ -94,7 +94,6 @@ pub fn fill_most(choir: Choir, notes: [Note], chord: [Size], seats: [Size]) -> S
   var placed = List<Size?>(), missing = copy seats
   for done, singer in choir.singers {
     invariant placed.size == done and missing.size == chord.size
-    invariant is_division(placed, choir.singers[..done], notes)
     invariant every at in 0..chord.size { missing[at] == seats[at] - voices_on(placed, chord[at]) }
     invariant loses_nothing(placed, choir.singers, notes, chord, seats)
 

@@ -40,6 +40,7 @@ spec fn supplies_entries(piece: Score, choir: Choir, voices: [Size], index: Size
   }
 }
 
+// The counts start at 0, which takes no singers.
 proof fn silence_is_supplied(piece: Score, choir: Choir, voices: [Size]) {
   require voices.size == piece.notes.size and every count in voices { count == 0 }
   claim can_supply(piece, choir, voices)
@@ -81,12 +82,6 @@ proof fn entries_are_hardest(piece: Score, choir: Choir, voices: [Size], index: 
 proof fn choir_is_a_limit(piece: Score, choir: Choir, voices: [Size], index: Size, minimum: Int) {
   require voices.size == piece.notes.size and index < voices.size
   claim is_limit(piece, choir, voices, index, minimum, choir.singers.size)
-
-  prove every more: List<Size> {
-    if can_supply(piece, choir, more) { more[index] <= choir.singers.size }
-  } by {
-    prove can_supply_at(piece, choir, more, piece.notes[index].start)
-  }
 }
 
 proof fn refusal_is_a_limit(

@@ -139,22 +139,12 @@ proof fn exchange(
       prove can_sing(choir.singers[later], notes[note])
       swapped = moved.with_item_at(later, whole[next])
       prove completes(swapped, placed + [choice], choir.singers, notes)
-      no_note_loses(whole, swapped, chord, seats)
     } else {
       one_seat_for_another(whole, moved, chord, seats, left, chosen, chord.size)
     }
   } else {
     prove moved == placed + moved[next..]
-    no_note_loses(whole, moved, chord, seats)
   }
-}
-
-proof fn no_note_loses(before: [Size?], after: [Size?], chord: [Size], seats: [Size]) {
-  require every at in 0..chord.size {
-    lack(after, chord, seats, at) <= lack(before, chord, seats, at)
-  }
-
-  claim shortfall(after, chord, seats) <= shortfall(before, chord, seats)
 }
 
 // This is about the chord's first `count` notes.

@@ -34,7 +34,6 @@ proof fn some_division_is_best(
       can_spare_at(piece, choir, voices, minimum, tick)
     }
   } by {
-    prove required_voices(other, piece, minimum, tick) <= piece.notes.size * minimum
     some_division_is_best(other, piece, choir, voices, minimum, tick)
   }
 }
@@ -76,7 +75,6 @@ proof fn covered_notes_are_spared(
   prove every tick in note.start..note.end {
     can_spare_at(piece, choir, voices, minimum, tick)
   } by {
-    prove can_supply_at(piece, choir, voices, tick)
     prove every division: Division {
       if supplies(division, piece, choir, voices, tick) {
         spares(division, piece, choir, voices, minimum, tick)
@@ -183,6 +181,7 @@ proof fn shortfalls_decide(
     optional_lack_shows(division, piece, choir, voices, minimum, tick, chord, required, both)
   }
 
+  // If the shortfalls are equal, the division of all the notes is the one that's wanted.
   if shortfall(together, chord, both) == shortfall(alone, chord, required) {
     prove spares(together, piece, choir, voices, minimum, tick)
   }
@@ -206,10 +205,6 @@ proof fn optional_lack_shows(
 
   prove every at in 0..chord.size {
     lack(division, chord, required, at) <= lack(division, chord, both, at)
-  }
-
-  prove feeds_optional(division, piece, voices, tick) == every at in 0..chord.size {
-    lack(division, chord, required, at) == lack(division, chord, both, at)
   }
 }
 
