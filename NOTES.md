@@ -36,11 +36,15 @@ None.
 - Singers' and sections' names ignore case, extra spaces and invisible characters, and take ‘, ’ and
   ʼ (U+2018, U+2019 and U+02BC) for a plain apostrophe. Parts' names and pitches don't. Names are
   printed as they were typed.
+- Music after `//` is refused only on a line of music, and not on one that declares a part. Every
+  `//` on the line counts, and so does `///`.
 - A part's name can't begin with the word `title`.
 - A section that has notes but no singers fails on its required notes, and isn't an input error. The
   report points out any section that has notes but no singers, or singers but no notes.
 - A roster's cells may be separated by commas, semicolons, tabs or bars. Each of the five columns
   appears once, and each row that isn't blank has as many cells as the header.
+- A ditto mark is refused in the header too, and whatever kind of space follows it. It's reported
+  before any other fault in the roster.
 - Availability is for the whole piece: yes, y or true, or else no, n or false. A blank is refused.
 - Lines end with LF or CR LF in both files. Any other line break in the middle of a score's line is
   refused, and so is a bare CR in the roster, unless it's in a quoted cell.

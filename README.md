@@ -31,6 +31,9 @@ A note is covered if it has enough voices at every moment that it sounds. If the
 way to keep the same singers on a required note throughout, the report adds a caution, which doesn't
 fail the piece.
 
+An optional note gets only singers whom the required notes can't use at that moment to come nearer
+the minimum, even if those notes are short anyway.
+
 ## The roster
 
 A CSV file in UTF-8, with these columns in any order. Other columns are ignored.
