@@ -1,24 +1,34 @@
 # Notes
 
 ## Open questions
-None.
+- `--assign` never names a helper while a singer of the note's own section "could take it and is
+  free". What if the note is optional, and that singer is idle but rule 5 keeps her back for a short
+  required note? We read that she couldn't take it, so the helper is named. The other way would be
+  to leave the note open.
 
 ## Rules that must always hold
 1. A singer's range is compared with the pitch that sounds, not the one that's written.
-2. A singer counts toward a note only if she's available, in its section and comfortable on it.
-3. No singer counts toward two notes at the same moment.
-4. If any division of my singers covers all the required notes, the piece passes.
+2. A singer counts toward a note only if she's available and comfortable on it, and is in its
+   section or helps it.
+3. No singer counts toward two notes at the same moment, or is suggested for both, whatever their
+   sections.
+4. If any division of my singers, helpers included, covers all the required notes, the piece passes,
+   and otherwise it fails.
 5. An optional note never fails a piece. At no moment does it have a singer whom the required notes
-   could use to come nearer the minimum, in the counts or in the suggestions.
+   of any section could use to come nearer the minimum, in the counts or in the suggestions.
 6. Every required note that lacks the minimum is listed, under its measure.
+7. Help never lowers a required note's count.
 
 ## Other rules
-- Singers may trade places during a held note, so a note is covered if it has enough voices at every
-  moment that it sounds. A required note gets a caution wherever no way was found to keep the same
-  singers on it. An optional note gets none, though `--assign` shows it as left open.
+- Singers may trade places during a held note, even across sections, so a note is covered if it has
+  enough voices at every moment that it sounds. A required note gets a caution wherever no way was
+  found to keep the same singers on it. An optional note gets none, though `--assign` shows it as
+  left open.
 - A caution never fails a piece, and may now and then be needless.
-- A singer counts only in her own section: an alto never helps the tenors, even while the altos
-  rest.
+- A singer may help even while her own section sings, and someone else may fill in for her there.
+- Required notes are counted first with no help. Help then raises the short ones, and lowers none,
+  not even a short note to cover another. Optional notes are counted last, with helpers from the
+  start. The next rule holds in each of these three steps.
 - When notes compete for singers, the one that starts first is covered, and then the one that's
   written first. A note that can't have the minimum gets only the singers who are left over, so it
   never spoils one that can. Leftover singers go to such notes in the same order.
@@ -26,6 +36,7 @@ None.
 - At each moment, the required notes then sounding can have some greatest number of voices between
   them, counting up to the minimum on each, whether they're short or not. Optional notes may have
   only singers whose loss doesn't lower that number.
+- In a short note's row, "in range", "shared with" and "unavailable" take helpers into account.
 - After "shared with", a row names the overlapping notes of its own kind, required or optional, that
   have a voice and that one of its singers could sing. An optional note's row also names every such
   required note, even one whose count is 0.
@@ -39,10 +50,17 @@ None.
 - Music after `//` is refused only on a line of music, and not on one that declares a part. Every
   `//` on the line counts, and so does `///`.
 - A part's name can't begin with the word `title`.
-- A section that has notes but no singers fails on its required notes, and isn't an input error. The
-  report points out any section that has notes but no singers, or singers but no notes.
+- A section that has notes but no singers isn't an input error, and has only its helpers. The report
+  points out any section that has notes but no singers, or singers but no notes.
+- A section's line in the heading counts the available singers of other sections who name it,
+  whatever their ranges. A name under `helps` that has neither notes nor singers is pointed out
+  once, even if only an unavailable singer gives it.
+- The table of notes that need help lists each required note whose count help raised, even one
+  that's still short. A pass gives its number of rows, with commas from 1,000 on.
+- Under `helps`, a repeat or the singer's own section changes nothing. An empty name beside a `+` is
+  refused, and a name of only spaces and invisible characters is empty.
 - A roster's cells may be separated by commas, semicolons, tabs or bars. Each of the five columns
-  appears once, and each row that isn't blank has as many cells as the header.
+  appears once, and `helps` at most once. Each row that isn't blank has as many cells as the header.
 - A ditto mark is refused in the header too, and whatever kind of space follows it. It's reported
   before any other fault in the roster.
 - Availability is for the whole piece: yes, y or true, or else no, n or false. A blank is refused.
@@ -53,3 +71,9 @@ None.
   covered required notes, then short ones, then optional ones. If one of those groups can't be
   filled with singers who stay on their notes, the later ones are left open. So are the optional
   notes, if no way is found to keep back the singers whom the required notes could use.
+- A passage is one section's. A note is also left open if it overlaps an open note of an earlier
+  group in another section, and some singer could sing either.
+- Suggestions never name a helper while a singer of the note's own section could take it and is free
+  for its whole length. They name none where the overlapping notes, of all the sections that share
+  singers, can be filled without help. A helper may be named to avoid a trade, even on a note whose
+  count needs no help.
