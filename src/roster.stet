@@ -6,6 +6,7 @@ import ./pitch { Pitch, parse_pitch }
 import ./singers { Choir, Section, Singer, name_key }
 
 const columns: List<Text> = ["name", "section", "lowest", "highest", "available"]
+const helps_column = "helps"  // This one may be left out.
 const separators: List<csv.Separator> = [',', ';', '\t', '|']
 
 type Row { headings: [Text], cells: [Text] }
@@ -39,8 +40,8 @@ fn read_singers(text: Str) -> List<Singer> {
 
   var rows = csv.reader(text, separator)
   headings = read_headings(edit rows)
-  for column in columns {
-    if not headings.has(column) {
+  for column in columns + [helps_column] {
+    if column != helps_column and not headings.has(column) {
       fail mistake("there's no \"{column}\" column; the first row needs {columns.join(", ")}")
     }
 
@@ -112,12 +113,15 @@ fn read_singer(row: Row) -> Singer {
     fail mistake("a row has a different number of cells than the header")
   }
 
+  name = read_cell(row, "name")
+  section = Section(read_cell(row, "section"))
   singer = Singer {
-    name: read_cell(row, "name"),
-    section: Section(read_cell(row, "section")),
+    name,
+    section,
     lowest: read_pitch(row, "lowest"),
     highest: read_pitch(row, "highest"),
     is_available: read_availability(row),
+    helps: read_helps(row, own: section),
   }
 
   if singer.lowest.height() > singer.highest.height() {
@@ -146,4 +150,22 @@ fn read_availability(row: Row) -> Bool {
     "no" | "n" | "false" => false
     else => fail mistake("\"available\" has to be yes or no, not \"{cell}\"")
   }
+}
+
+fn read_helps(row: Row, own: Section) -> List<Section> {
+  position = row.headings.find(helps_column) else return []
+  cell = unicode.trim(row.cells[position])
+  if name_key(cell).is_empty() { return [] }
+
+  var helped = List<Section>(), named = Set.of([own.key])
+  for name in cell.split('+') {
+    section = Section(unicode.trim(name))
+    if section.key.is_empty() {
+      fail mistake("\"{cell}\" has an empty name; \"helps\" needs a section on each side of a +")
+    }
+
+    if named.add(section.key) { helped.push(section) }
+  }
+
+  helped
 }

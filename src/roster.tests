@@ -109,6 +109,31 @@ test "a roster needs its columns and a singer" {
   expect refusal(header + " \n,,\n") == "the roster has no singers"
 }
 
+const helps_header = "name,section,lowest,highest,available, Helps\n"
+
+test "helps names other sections, once each and as they were typed" {
+  (cell, names) = each<(Text, Text)>(
+    ("", ""),
+    (" \u{a0}\u{200b}", ""),
+    ("Tenor + Soprano  1", "Tenor/Soprano  1"),
+    ("ALTO", ""),
+    ("tenor+Al\u{ad}to+\u{a0}TENOR+Boys’+boys'", "tenor/Boys’"),
+  )
+  singer = parse(helps_header + "Fay,Alto,F3,D5,yes,{cell}").singers[0]
+  expect singer.helps.map(section => section.name).join("/") == names
+}
+
+test "an empty name under helps is refused, with its line" {
+  cell = each("Tenor+", "+Tenor", "+", "Tenor+ +Bass", "Alto+\u{200b}")
+  expect refusal(helps_header + "Hal,Tenor,C3,G4,yes,\nFay,Alto,F3,D5,no,{cell}")
+    == "line 3: \"{cell}\" has an empty name; \"helps\" needs a section on each side of a +"
+}
+
+test "there's at most one helps column" {
+  expect refusal("helps," + helps_header + ",Fay,Alto,F3,D5,yes,")
+    == `there's more than one "helps" column`
+}
+
 const ditto =
   `a " by itself would open a quoted cell, and can't stand for "ditto"; write the value out`
 

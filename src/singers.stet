@@ -17,7 +17,14 @@ pub fn name_key(name: Str) -> Text {
 
 fn is_other_apostrophe(char: Char) -> Bool { char is '\u{2018}' | '\u{2019}' | '\u{2bc}' }
 
-pub data Singer { name: Text, section: Section, lowest: Pitch, highest: Pitch, is_available: Bool }
+pub data Singer {
+  name: Text,
+  section: Section,
+  lowest: Pitch,
+  highest: Pitch,
+  is_available: Bool,
+  helps: List<Section> = [],  // the other sections that she'll sing with
+}
 
 pub fn Singer.reaches(self, pitch: Pitch) -> Bool {
   @lowest.height() <= pitch.height() <= @highest.height()
