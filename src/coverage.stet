@@ -2,7 +2,7 @@
 part proofs/coverage, proofs/sparing
 
 import ./division {
-  Division, divide, fill_most, is_chord_of, is_division, lack, shortfall, voices_on,
+  Division, divide, fill_most, is_chord_of, is_division, is_fullest, lack, shortfall, voices_on,
 }
 import ./score { Note, Score }
 import ./singers { Choir }

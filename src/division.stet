@@ -10,12 +10,15 @@ pub type Division = List<Size?>
 pub fn can_sing(singer: Singer, note: Note) -> Bool {
   claim result
     == (singer.is_available
-      and singer.section.key == note.section.key
+      and (singer.section.key == note.section.key
+        or any helped in singer.helps { helped.key == note.section.key })
       and singer.lowest.height()
         <= note.written.height() + 12 * note.clef.octaves
         <= singer.highest.height())
 
-  singer.is_available and singer.reaches(note.sounding()) and singer.section.key == note.section.key
+  singer.is_available
+    and singer.reaches(note.sounding())
+    and (singer.is_in(note.section) or singer.offers_help(note.section))
 }
 
 pub spec fn is_division(division: [Size?], singers: [Singer], notes: [Note]) -> Bool {
@@ -75,11 +78,37 @@ pub fn divide(choir: Choir, notes: [Note], chord: [Size], wanted: [Size]) -> Div
 // `missing` has the voices that each note of a chord still lacks.
 pub data Seating { division: Division, missing: List<Size> }
 
+// Whether a seating's counts are right, and it has no more singers on a note than there are seats.
+spec fn is_seating(
+  seating: Seating,
+  choir: Choir,
+  notes: [Note],
+  chord: [Size],
+  seats: [Size],
+) -> Bool {
+  is_chord_of(chord, notes)
+    and is_division(seating.division, choir.singers, notes)
+    and seating.missing.size == chord.size == seats.size
+    and every at in 0..chord.size {
+      seating.missing[at] == seats[at] - voices_on(seating.division, chord[at])
+    }
+}
+
+pub spec fn is_fullest(
+  division: Division,
+  choir: Choir,
+  notes: [Note],
+  chord: [Size],
+  seats: [Size],
+) -> Bool {
+  is_division(division, choir.singers, notes) and every other: Division {
+    if is_division(other, choir.singers, notes) {
+      shortfall(division, chord, seats) <= shortfall(other, chord, seats)
+    }
+  }
+}
+
 // Fills as many of a chord's seats as any division does.
-//
-// Singers are placed from the lowest top note up, each on the lowest note of hers that still needs
-// a voice. That never has to be undone: whoever else could have taken that note has a top note at
-// least as high, and so can take any higher one that she passed over.
 pub fn fill_most(choir: Choir, notes: [Note], chord: [Size], seats: [Size]) -> Seating {
   proved require is_chord_of(chord, notes) and seats.size == chord.size
   claim is_division(result.division, choir.singers, notes) and result.missing.size == chord.size
@@ -91,11 +120,28 @@ pub fn fill_most(choir: Choir, notes: [Note], chord: [Size], seats: [Size]) -> S
     }
   }
 
+  var seating = fill_in_order(choir, notes, chord, seats)
+  if choir.has_helpers and seating.missing.any(count => count > 0) {
+    rearrange(edit seating, choir, notes, chord, seats)
+  }
+
+  seating
+}
+
+// Singers are placed from the lowest top note up, each on the lowest note of hers that still needs
+// a voice. If nobody helps, that never has to be undone: whoever else could have taken that note
+// has a top note at least as high, and so can take any higher one that she passed over.
+fn fill_in_order(choir: Choir, notes: [Note], chord: [Size], seats: [Size]) -> Seating {
+  proved require is_chord_of(chord, notes) and seats.size == chord.size
+  claim is_seating(result, choir, notes, chord, seats)
+  claim choir.has_helpers or is_fullest(result.division, choir, notes, chord, seats)
+
   var placed = List<Size?>(), missing = copy seats
   for done, singer in choir.singers {
     invariant placed.size == done and missing.size == chord.size
     invariant every at in 0..chord.size { missing[at] == seats[at] - voices_on(placed, chord[at]) }
-    invariant loses_nothing(placed, choir.singers, notes, chord, seats)
+    invariant is_division(placed, choir.singers[..done], notes)
+    invariant choir.has_helpers or loses_nothing(placed, choir.singers, notes, chord, seats)
 
     position = lowest_open_note(singer, notes, chord, missing)
     proof lowest_is_safe(placed, position, choir, notes, chord, seats)
@@ -132,4 +178,76 @@ fn lowest_open_note(singer: Singer, notes: [Note], chord: [Size], missing: [Size
   }
 
   lowest
+}
+
+// Brings one more singer to a short note for as long as there's a way: she leaves her note, someone
+// else fills in for her there, and so on until someone comes who was free (an augmenting path).
+fn rearrange(edit seating: Seating, choir: Choir, notes: [Note], chord: [Size], seats: [Size]) {
+  proved require is_seating(seating, choir, notes, chord, seats)
+  claim is_seating(seating, choir, notes, chord, seats)
+  claim is_fullest(seating.division, choir, notes, chord, seats)
+
+  able = chord.map(note => able_singers(choir, notes[note]))
+  loop {
+    recruits = find_recruits(seating.division, chord, able)
+    var open = first_open(seating.missing, recruits)
+    if open is none { return }
+    while open is some(at) {
+      singer = recruits[at] else panic("a recruit only leaves a note that has a recruit")
+      open = seating.move_to(singer, at, chord)
+    }
+  }
+}
+
+// Returns the indexes of those who can sing a note.
+pub fn able_singers(choir: Choir, note: Note) -> List<Size> {
+  var able = List<Size>()
+  for index, singer in choir.singers {
+    if can_sing(singer, note) { able.push(index) }
+  }
+
+  able
+}
+
+// Finds a singer whom each note of a chord could gain, if there is one. Either she's free, or she's
+// on a note whose own recruit was found earlier. `able` lists those who can sing each note.
+fn find_recruits(division: [Size?], chord: [Size], able: [List<Size>]) -> List<Size?> {
+  var recruits = List<Size?>.filled(chord.size, none)
+  loop {
+    var has_grown = false
+    for at in 0..chord.size {
+      if recruits[at] is not none { continue }
+      found =
+        able[at].first_where(singer => can_leave(division[singer], chord, recruits)) else continue
+      recruits[at] = found
+      has_grown = true
+    }
+
+    if not has_grown { return recruits }
+  }
+}
+
+fn can_leave(sung: Size?, chord: [Size], recruits: [Size?]) -> Bool {
+  at = position_in(chord, sung) else return true
+  recruits[at] is not none
+}
+
+fn position_in(chord: [Size], sung: Size?) -> Size? { chord.find(try sung) }
+
+// Returns the position of a short note that has a recruit.
+fn first_open(missing: [Size], recruits: [Size?]) -> Size? {
+  for at, count in missing {
+    if count > 0 and recruits[at] is not none { return at }
+  }
+
+  none
+}
+
+// Returns the position of the note that she leaves, if any.
+fn Seating.move_to(edit self, singer: Size, at: Size, chord: [Size]) -> Size? {
+  left = position_in(chord, @division[singer])
+  @division[singer] = chord[at]
+  @missing[at] -= 1
+  if left is some(position) { @missing[position] += 1 }
+  left
 }

@@ -1,6 +1,6 @@
 import ./notation
 import ./roster
-import ./samples { soprano_lines, sopranos }
+import ./samples { choir_of, score_of, soprano_lines, sopranos }
 
 test "only an available singer of the section counts, and by the pitch that sounds" {
   note = notation.parse("part T: Tenor, treble8vb\nmeasure 1\nT: G5").notes[0]
@@ -24,4 +24,20 @@ test "a singer with a wide range is kept for the note that needs her" {
 test "nobody is counted twice" {
   notes = soprano_lines("[C5 E5]").notes
   expect divide(sopranos("Ann,C4,A5 Bea,C4,A5 Cat,C4,A5"), notes, [0, 1], [2, 2]) is none
+}
+
+test "a helper counts in her range, in the sections that she names" {
+  notes = score_of("S: C4 | A: C4 | T: [C4 C3]").notes
+  fay = choir_of("Fay,Alto,F3,D5,tenor").singers[0]
+  expect notes.map(note => can_sing(fay, note)) == [false, true, true, false]
+  expect notes.all(note => not can_sing(Singer { ..fay, is_available: false }, note))
+}
+
+test "one singer fills in for another, through as many sections as it takes" {
+  // Each singer's lowest note is in her own section, which is the wrong one for all but Ann.
+  notes = score_of("S: C4 | A: D4 | T: E4").notes
+  choir = choir_of("Fay,Alto,C4,E4,Tenor Bea,Soprano,C4,F4,Alto Ann,Soprano,C4,G4,")
+  expect divide(choir, notes, [0, 1, 2], [1, 1, 1]) is some([some(2), some(1), some(0)])
+  expect divide(choir, notes, [0, 1, 2], [2, 1, 1]) is none
+  expect fill_most(choir, notes, [0, 1, 2], [1, 1, 2]).missing == [0, 0, 1]
 }

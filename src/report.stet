@@ -19,7 +19,7 @@ pub fn Report.render(self, with_assignments: Bool) -> Text {
 
   // The cautions are only about covered notes, which are much the quickest to assign.
   down_to: assignments.Priority = if with_assignments { :optional } else { :covered }
-  assigned = assignments.suggest(@piece, @choir, @coverage, down_to)
+  assigned = assignments.suggest(@piece, @choir.without_help(), @coverage, down_to)
   blocks = [
     @heading(),
     if with_assignments { @suggestions(assigned) } else { "" },

@@ -21,6 +21,20 @@ pub fn soprano_lines(lines: Str) -> Score {
   notation.parse(text)
 }
 
+// Makes available singers from text such as "Fay,Alto,F3,D5,Tenor Hal,Tenor,C3,G4,".
+pub fn choir_of(rows: Str) -> Choir {
+  roster.parse(
+    "name,section,lowest,highest,helps,available\n"
+      + rows.words().map(row => "{row},yes\n").join("")
+  )
+}
+
+// Makes one measure from text such as "A: E4 r | T: C4:2". Every part sounds as it's written.
+pub fn score_of(lines: Str) -> Score {
+  parts = "part S: Soprano, treble\npart A: Alto, treble\npart T: Tenor, treble\n"
+  notation.parse(parts + "measure 1\n" + lines.replace("|", "\n"))
+}
+
 // Generated music has few pitches and beats, so that its notes often compete for singers.
 pub type Step = Int where 0 <= it <= 3
 pub data SmallSinger { one_end: Step, other_end: Step }

@@ -26,11 +26,21 @@ pub data Singer {
   helps: List<Section> = [],  // the other sections that she'll sing with
 }
 
+pub fn Singer.is_in(self, section: Section) -> Bool { @section.key == section.key }
+
+pub fn Singer.offers_help(self, section: Section) -> Bool {
+  @helps.any(each => each.key == section.key)
+}
+
+pub fn Singer.is_helper(self) -> Bool { @is_available and not @helps.is_empty() }
+
 pub fn Singer.reaches(self, pitch: Pitch) -> Bool {
   @lowest.height() <= pitch.height() <= @highest.height()
 }
 
-pub type Choir { pub readonly singers: List<Singer> }
+pub type Choir { pub readonly singers: List<Singer>, pub readonly has_helpers: Bool }
+  claim @has_helpers == @singers.any(singer => singer.is_helper())
+
   // The search for a division places those with the lowest top notes first.
   claim every later in 0..@singers.size, earlier in 0..later {
     @singers[earlier].highest.height() <= @singers[later].highest.height()
@@ -39,5 +49,14 @@ pub type Choir { pub readonly singers: List<Singer> }
 pub fn Choir.new(singers: [Singer]) -> Choir {
   claim is_permutation(result.singers, singers)
 
-  Choir { singers: singers.sorted_by(singer => singer.highest.height()) }
+  sorted = singers.sorted_by(singer => singer.highest.height())
+  Choir { has_helpers: sorted.any(singer => singer.is_helper()), singers: sorted }
+}
+
+// The same singers in the same order, with every `helps` cell blank.
+pub fn Choir.without_help(self) -> Choir {
+  claim result.singers.size == @singers.size and not result.has_helpers
+  claim every index, singer in @singers { result.singers[index] == Singer { ..singer, helps: [] } }
+
+  Choir { singers: @singers.map(singer => Singer { ..singer, helps: [] }), has_helpers: false }
 }

@@ -1,4 +1,4 @@
-// Why `fill_most` never has to undo a choice.
+// Why `fill_in_order` never has to undo a choice if nobody helps.
 part of division
 
 spec fn completes(whole: [Size?], placed: [Size?], singers: [Singer], notes: [Note]) -> Bool {

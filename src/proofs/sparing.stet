@@ -133,20 +133,6 @@ spec fn are_seats(
     }
 }
 
-spec fn is_fullest(
-  division: Division,
-  piece: Score,
-  choir: Choir,
-  chord: [Size],
-  seats: [Size],
-) -> Bool {
-  is_division(division, choir.singers, piece.notes) and every other: Division {
-    if is_division(other, choir.singers, piece.notes) {
-      shortfall(division, chord, seats) <= shortfall(other, chord, seats)
-    }
-  }
-}
-
 proof fn shortfalls_decide(
   piece: Score,
   choir: Choir,
@@ -160,8 +146,8 @@ proof fn shortfalls_decide(
   together: Division,
 ) {
   require are_seats(piece, choir, voices, minimum, tick, chord, required, both)
-  require is_fullest(alone, piece, choir, chord, required)
-    and is_fullest(together, piece, choir, chord, both)
+  require is_fullest(alone, choir, piece.notes, chord, required)
+    and is_fullest(together, choir, piece.notes, chord, both)
   claim can_spare_at(piece, choir, voices, minimum, tick)
     == (shortfall(together, chord, both) == shortfall(alone, chord, required))
 
