@@ -9,11 +9,12 @@ import ./singers { Choir }
 
 pub type Minimum = Int where it >= 1
 
-// `voices` has a count for each note of the piece. The other two list the indexes of the notes
-// whose counts are below the minimum.
+// `voices` has a count for each note of the piece, and `alone` has what each required note gets
+// with no help. The other two list the indexes of the notes whose counts are below the minimum.
 pub data Coverage {
   minimum: Minimum,
   voices: List<Size>,
+  alone: List<Size>,
   short_required: List<Size>,
   short_optional: List<Size>,
 }
@@ -133,15 +134,26 @@ spec fn outranks(rival: Int, index: Int, piece: Score, voices: [Size], minimum: 
   }
 }
 
-// Whether a note could only be allowed the minimum by taking a voice from one that outranks it.
-spec fn is_outranked(index: Int, piece: Score, choir: Choir, voices: [Size], minimum: Int) -> Bool {
-  0 <= index < voices.size == piece.notes.size and every other: List<Size> {
-    if allows(piece, choir, other, index, minimum) and other[index] >= minimum {
-      any rival in 0..voices.size {
-        outranks(rival, index, piece, voices, minimum) and other[rival] < voices[rival]
+// Whether a note could only be allowed the minimum by taking a voice from one that outranks it, or
+// by lowering one of the counts that are `kept` from an earlier step.
+spec fn is_outranked(
+  index: Int,
+  piece: Score,
+  choir: Choir,
+  voices: [Size],
+  kept: [Size],
+  minimum: Int,
+) -> Bool {
+  0 <= index < voices.size == piece.notes.size
+    and kept.size == voices.size
+    and every other: List<Size> {
+      if allows(piece, choir, other, index, minimum) and other[index] >= minimum {
+        any rival in 0..voices.size {
+          other[rival] < kept[rival]
+            or (outranks(rival, index, piece, voices, minimum) and other[rival] < voices[rival])
+        }
       }
     }
-  }
 }
 
 spec fn is_rising(indexes: [Size], piece: Score) -> Bool {
@@ -177,15 +189,22 @@ pub fn assess(piece: Score, choir: Choir, minimum: Minimum) -> Coverage {
     }
   }
 
-  // Of two notes that compete, it's the later one that's listed.
+  // Of two notes that compete, it's the later one that's listed, unless it had its voices alone.
   claim every index, count in result.voices {
-    count == minimum or is_outranked(index, piece, choir, result.voices, minimum)
+    count == minimum or is_outranked(index, piece, choir, result.voices, result.alone, minimum)
   }
 
-  var voices = List.filled(piece.notes.size, Size(0))
-  proof silence_is_supplied(piece, choir, voices)
-  proof silence_is_spared(piece, choir, voices, minimum)
-  share_out(edit voices, piece, choir, minimum, is_optional: false)
+  // Help never lowers a required note's count.
+  claim result.alone == count_required(piece, choir.without_help(), minimum)
+  claim keeps_required(result.voices, result.alone, piece)
+  claim choir.has_helpers or keeps_required(result.alone, result.voices, piece)
+
+  alone = count_required(piece, choir.without_help(), minimum)
+  var voices = copy alone
+  if choir.has_helpers {
+    share_out(edit voices, piece, choir, minimum, is_optional: false)
+  }
+
   spec required = voices
   proof verdict_is_exact(piece, choir, minimum, required)
   share_out(edit voices, piece, choir, minimum, is_optional: true)
@@ -198,7 +217,29 @@ pub fn assess(piece: Score, choir: Choir, minimum: Minimum) -> Coverage {
     short_required: short_notes(piece, voices, minimum, is_optional: false),
     short_optional: short_notes(piece, voices, minimum, is_optional: true),
     voices,
+    alone,
   }
+}
+
+// Gives the required notes their counts from nothing, and leaves the optional ones at 0.
+fn count_required(piece: Score, choir: Choir, minimum: Minimum) -> List<Size> {
+  spec silence = List.filled(piece.notes.size, Size(0))
+  claim can_supply(piece, choir, result) and result.all(count => count <= minimum)
+  claim every index, note in piece.notes {
+    if note.is_optional {
+      result[index] == 0
+    } else {
+      is_settled(piece, choir, result, index, minimum)
+        and (result[index] == minimum
+          or is_outranked(index, piece, choir, result, silence, minimum))
+    }
+  }
+
+  var voices = List.filled(piece.notes.size, Size(0))
+  proof silence_is_supplied(piece, choir, voices)
+  proof silence_is_spared(piece, choir, voices, minimum)
+  share_out(edit voices, piece, choir, minimum, is_optional: false)
+  voices
 }
 
 fn short_notes(piece: Score, voices: [Size], minimum: Minimum, is_optional: Bool) -> List<Size> {
@@ -222,7 +263,7 @@ fn short_notes(piece: Score, voices: [Size], minimum: Minimum, is_optional: Bool
   short
 }
 
-// Gives voices to the required notes or to the optional ones.
+// Raises the counts of the required notes or of the optional ones, and lowers none.
 fn share_out(
   edit voices: List<Size>,
   piece: Score,
@@ -231,15 +272,13 @@ fn share_out(
   is_optional: Bool,
 ) {
   proved require is_fair(piece, choir, voices, minimum) and voices.all(count => count <= minimum)
-  proved require every index, note in piece.notes {
-    voices[index] == 0 or (is_optional and not note.is_optional)
-  }
-
   claim is_fair(piece, choir, voices, minimum) and voices.all(count => count <= minimum)
+  claim is_at_least(voices, old voices)
   claim every index, note in piece.notes {
     if note.is_optional == is_optional {
       is_settled(piece, choir, voices, index, minimum)
-        and (voices[index] == minimum or is_outranked(index, piece, choir, voices, minimum))
+        and (voices[index] == minimum
+          or is_outranked(index, piece, choir, voices, old voices, minimum))
     } else {
       voices[index] == (old voices)[index]
     }
@@ -261,8 +300,8 @@ fn share_out(
   }
 }
 
-// At first a note gets all of its voices or none, so that one which can't be covered doesn't take
-// singers from one which can.
+// At first a note gets the minimum or stays as it is, so that one which can't be covered doesn't
+// take singers from one which can.
 fn cover_in_order(
   edit voices: List<Size>,
   piece: Score,
@@ -271,14 +310,12 @@ fn cover_in_order(
   is_optional: Bool,
 ) {
   proved require is_fair(piece, choir, voices, minimum) and voices.all(count => count <= minimum)
-  proved require every index, note in piece.notes {
-    voices[index] == 0 or (is_optional and not note.is_optional)
-  }
-
   claim is_fair(piece, choir, voices, minimum) and voices.all(count => count <= minimum)
   claim every index, note in piece.notes {
     if note.is_optional == is_optional {
-      voices[index] == minimum or is_outranked(index, piece, choir, voices, minimum)
+      voices[index] == minimum
+        or (voices[index] == (old voices)[index]
+          and is_outranked(index, piece, choir, voices, old voices, minimum))
     } else {
       voices[index] == (old voices)[index]
     }
@@ -292,13 +329,14 @@ fn cover_in_order(
         voices[at] == (old voices)[at]
       } else {
         voices[at] == minimum
-          or (voices[at] == 0 and is_outranked(at, piece, choir, voices, minimum))
+          or (voices[at] == (old voices)[at]
+            and is_outranked(at, piece, choir, voices, old voices, minimum))
       }
     }
 
-    if note.is_optional != is_optional { continue }
+    if note.is_optional != is_optional or voices[index] == minimum { continue }
     if not try_raise(edit voices, piece, choir, index, minimum, count: minimum) {
-      proof limit_is_outranked(index, piece, choir, voices, minimum)
+      proof limit_is_outranked(index, piece, choir, voices, old voices, minimum)
     }
   }
 }

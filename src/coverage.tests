@@ -1,5 +1,5 @@
 import ./samples { SmallChoir, SmallMinimum, SmallNote, SmallScore, SmallSinger }
-import ./samples { small_choir, small_score, soprano_lines, sopranos }
+import ./samples { choir_of, score_of, small_choir, small_score, soprano_lines, sopranos }
 
 fn counted(lines: Str, ranges: Str, minimum: Minimum) -> List<Size> {
   assess(soprano_lines(lines), sopranos(ranges), minimum).voices
@@ -38,6 +38,38 @@ test "the required notes are rearranged to cover an optional one" {
 
 test "a minimum can be far more than the choir" {
   expect counted("C5", "Ann,C4,A5 Bea,C4,F5", Int.max_value()) == [2]
+}
+
+// Returns the counts with no help, and then the final ones.
+fn helped(lines: Str, rows: Str, minimum: Minimum) -> Text {
+  counts = assess(score_of(lines), choir_of(rows), minimum)
+  "{counts.alone.map(count => "{count}").join(" ")} -> {counts.voices.map(count => "{count}").join(" ")}"
+}
+
+test "a helper's own section comes first, even if it's later or short" {
+  choir = "Fay,Alto,F3,D5,Tenor Hal,Tenor,C3,G4,"
+  expect helped("T: A4:2 A4:2 | A: r E4 r:2", choir, 1) == "0 1 0 -> 0 1 1"
+  expect helped("T: C4 | A: E4", choir, 2) == "1 1 -> 1 1"
+}
+
+test "help lowers no count within a section either" {
+  // The A4 could be covered, but only by taking Hal from the G3.
+  choir = "Fay,Alto,A4,D5,Tenor Hal,Tenor,C3,A4,"
+  expect helped("T: [G3 A4]", choir, 2) == "1 0 -> 1 1"
+}
+
+test "help covers what it can in order, and then the rest get what's left" {
+  choir = "Fay,Alto,F3,D5,Tenor Gia,Alto,F3,D5,Tenor Ida,Alto,F3,D5,Tenor Hal,Tenor,C3,C3,"
+  expect helped("T: [G4 A4 B4]", choir, 2) == "0 0 0 -> 2 1 0"
+  expect helped("T: [G4 A4 F3]", choir + " Ian,Tenor,F3,F3,", 2) == "0 0 1 -> 2 0 2"
+}
+
+test "an optional note may have helpers, and gives way to any section's required notes" {
+  choir = "Fay,Alto,F3,D5,Tenor Hal,Tenor,C3,G4,"
+  expect helped("A: E4? r | T: A4 A4?", choir, 1) == "0 0 0 -> 0 1 1"
+
+  // The held A4 is short whatever happens, but could use Fay on its second beat.
+  expect helped("A: E4 F4? | T: A4:2", choir, 1) == "1 0 0 -> 1 0 0"
 }
 
 // The model tries every way to put the singers on the notes that sound at one beat.

@@ -121,13 +121,21 @@ proof fn verdict_is_exact(piece: Score, choir: Choir, minimum: Minimum, voices: 
   }
 }
 
-// A note that's refused while only those that outrank it have voices has lost to one of them.
-proof fn limit_is_outranked(index: Int, piece: Score, choir: Choir, voices: [Size], minimum: Int) {
-  require voices.size == piece.notes.size
+// A note that's refused while only those that outrank it have been raised has lost to one of them,
+// or to a count that's kept.
+proof fn limit_is_outranked(
+  index: Int,
+  piece: Score,
+  choir: Choir,
+  voices: [Size],
+  kept: [Size],
+  minimum: Int,
+) {
+  require voices.size == kept.size == piece.notes.size
     and is_limit(piece, choir, voices, index, minimum, minimum - 1)
   require every rival, count in voices {
-    count == 0 or outranks(rival, index, piece, voices, minimum)
+    count == kept[rival] or outranks(rival, index, piece, voices, minimum)
   }
 
-  claim is_outranked(index, piece, choir, voices, minimum)
+  claim is_outranked(index, piece, choir, voices, kept, minimum)
 }
