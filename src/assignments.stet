@@ -5,6 +5,7 @@
 import random
 import ./coverage { Coverage }
 import ./division { can_sing, fill_most }
+import ./helping
 import ./score { Note, Score }
 import ./singers { Choir }
 
@@ -23,13 +24,25 @@ pub fn suggest(
   counts: Coverage,
   down_to: Priority = :optional,
 ) -> List<List<Size>> {
-  var assigned = piece.notes.map(_ => List<Size>())
+  var assigned = piece.notes.map(_ => List<Size>()), linked = List<List<Size>>()
+  unhelped = choir.without_help()
   for passage in passages(piece) {
     notes = passage.map(index => piece.notes[index])
-    voices = passage.map(index => counts.voices[index])
-    for path in choose_paths(choir, notes, voices, counts.minimum, down_to) {
+
+    // A section that gives or gets help starts from the notes that it covers alone.
+    is_linked = choir.has_helpers and choir.is_linked(notes[0].section)
+    voices =
+      passage.map(index => if is_linked { counts.alone[index] } else { counts.voices[index] })
+    last: Priority = if is_linked { :covered } else { down_to }
+    for path in choose_paths(unhelped, notes, voices, counts.minimum, last) {
       for position in path.sung { assigned[passage[position]].push(path.singer) }
     }
+
+    if is_linked { linked.push(passage) }
+  }
+
+  if not linked.is_empty() {
+    helping.complete(edit assigned, linked, piece, choir, counts, down_to)
   }
 
   assigned
@@ -73,7 +86,7 @@ type Seat { note: Size, demand: Size }
 // There's a demand for each note, and after those come the reserves'.
 type Search { paths: List<Path>, demands: List<Demand>, reserves: List<Reserve> = [] }
 
-fn priority(note: Note, voices: Size, minimum: Int) -> Priority {
+pub fn priority(note: Note, voices: Size, minimum: Int) -> Priority {
   if note.is_optional { :optional } else if voices < minimum { :short } else { :covered }
 }
 

@@ -19,7 +19,7 @@ pub fn Report.render(self, with_assignments: Bool) -> Text {
 
   // The cautions are only about covered notes, which are much the quickest to assign.
   down_to: assignments.Priority = if with_assignments { :optional } else { :covered }
-  assigned = assignments.suggest(@piece, @choir.without_help(), @coverage, down_to)
+  assigned = assignments.suggest(@piece, @choir, @coverage, down_to)
   blocks = [
     @heading(),
     if with_assignments { @suggestions(assigned) } else { "" },
@@ -139,12 +139,18 @@ fn Report.rivals(self, index: Size, in_range: [Singer]) -> List<Text> {
 fn Report.suggestions(self, assigned: [List<Size>]) -> Text {
   @by_measure("Suggested singers", @piece.indexes(), index => {
     chosen = assigned[index].map(number => @choir.singers[number])
-    var text = if chosen.is_empty() { "nobody" } else { names(chosen) }
+    section = @piece.notes[index].section
+    labels = chosen.sorted_by(singer => singer.name[..]).map(singer => label(singer, section))
+    var text = if chosen.is_empty() { "nobody" } else { labels.join(", ") }
     unplaced = @coverage.voices[index] - chosen.size
     if unplaced > 0 { text += " ({unplaced} left open)" }
 
     [text]
   })
+}
+
+fn label(singer: Singer, sings_with: Section) -> Text {
+  if singer.is_in(sings_with) { singer.name } else { "{singer.name} ({singer.section.name})" }
 }
 
 fn Report.cautions(self, assigned: [List<Size>]) -> Text {

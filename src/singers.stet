@@ -60,3 +60,10 @@ pub fn Choir.without_help(self) -> Choir {
 
   Choir { singers: @singers.map(singer => Singer { ..singer, helps: [] }), has_helpers: false }
 }
+
+// Whether a section gives help or gets it.
+pub fn Choir.is_linked(self, section: Section) -> Bool {
+  @singers.any(
+    singer => singer.is_helper() and (singer.is_in(section) or singer.offers_help(section))
+  )
+}

@@ -1,0 +1,49 @@
+import ./coverage { Minimum, assess }
+import ./samples { choir_of, score_of }
+
+// The notes are in the order that they start.
+fn suggested(lines: Str, rows: Str, minimum: Minimum = 1) -> List<Text> {
+  piece = score_of(lines)
+  choir = choir_of(rows)
+  assignments.suggest(piece, choir, assess(piece, choir, minimum))
+    .map(numbers => numbers.map(number => choir.singers[number].name).sorted().join(" "))
+}
+
+test "a helper isn't suggested while she's holding a note of her own section" {
+  choir = "Fay,Alto,F3,C5,Tenor Gia,Alto,G3,D5, Hal,Tenor,C3,G4,"
+  expect suggested("A: E4:2 | T: C4 A4", choir) == ["Gia", "Hal", "Fay"]
+}
+
+test "two sections don't swap singers if each can manage alone" {
+  choir = "Fay,Alto,F3,G4,Tenor Hal,Tenor,C3,A4,Alto"
+  expect suggested("A: E4 F4? | T: C4 D4?", choir) == ["Fay", "Hal", "Fay", "Hal"]
+}
+
+test "a section regroups before it asks for help" {
+  choir = "Ann,Soprano,C4,F5, Bea,Soprano,D4,A5, Fay,Alto,F3,D5,Soprano"
+  expect suggested("S: [E5~ C5?] [E5 C4?]", choir) == ["Bea", "Ann", "Ann"]
+}
+
+test "a helper can save a trade" {
+  choir = "Ann,Soprano,D4,A5, Bea,Soprano,C4,F5, Fay,Alto,C4,C4,Soprano"
+  expect suggested("S: [E5~ A5] [E5 C4]", choir) == ["Bea", "Ann", "Fay"]
+}
+
+test "a trade across sections leaves the held note open, whichever section has it" {
+  choir = "Fay,Alto,F3,E4,Tenor Gia,Alto,C4,D5,Tenor"
+  expect suggested("A: D4:2 | T: F3 A4", choir) == ["", "Fay", "Gia"]
+  expect suggested("T: D4:2 | A: F3 A4", choir) == ["", "Fay", "Gia"]
+}
+
+test "an open note holds up only the optional notes of its passage, and those that it competes with" {
+  choir = "Fay,Alto,F3,E4,Tenor Gia,Alto,C4,D5,Tenor Ida,Alto,C5,C5, Ann,Soprano,C6,C6,Alto"
+  expect suggested("T: D4:2 D4? | A: [F3 C5?] A4 r | S: C6?:3", choir)
+    == ["", "Fay", "", "Ann", "Gia", "Fay"]
+}
+
+test "a singer whom another section's short note could use isn't on an optional one" {
+  // The held A4 is short whatever happens, but could use Fay on its second beat.
+  music = "A: E4 G3? | T: A4:2"
+  expect suggested(music, "Fay,Alto,F3,D5,Tenor") == ["Fay", "", ""]
+  expect suggested(music, "Fay,Alto,F3,D5,Tenor Hal,Tenor,C3,C4,Alto") == ["Fay", "", "Hal"]
+}
