@@ -10,13 +10,15 @@ import ./singers { Choir }
 pub type Minimum = Int where it >= 1
 
 // `voices` has a count for each note of the piece, and `alone` has what each required note gets
-// with no help. The other two list the indexes of the notes whose counts are below the minimum.
+// with no help. The rest list the indexes of the notes whose counts are below the minimum, and of
+// the required notes whose counts help has raised.
 pub data Coverage {
   minimum: Minimum,
   voices: List<Size>,
   alone: List<Size>,
   short_required: List<Size>,
   short_optional: List<Size>,
+  helped: List<Size>,
 }
 
 pub fn Coverage.passes(self) -> Bool { @short_required.is_empty() }
@@ -176,8 +178,14 @@ pub fn assess(piece: Score, choir: Choir, minimum: Minimum) -> Coverage {
       and result.short_optional.has(index) == (result.voices[index] < minimum and note.is_optional)
   }
 
+  claim result.alone.size == piece.notes.size and every index, note in piece.notes {
+    result.helped.has(index)
+      == (result.voices[index] > result.alone[index] and not note.is_optional)
+  }
+
   // No note is listed twice, and each list is in the order of the piece.
   claim is_rising(result.short_required, piece) and is_rising(result.short_optional, piece)
+  claim is_rising(result.helped, piece)
 
   // A short required note could only gain a voice from another required note. So no optional note
   // has a voice that it needs.
@@ -216,6 +224,7 @@ pub fn assess(piece: Score, choir: Choir, minimum: Minimum) -> Coverage {
     minimum,
     short_required: short_notes(piece, voices, minimum, is_optional: false),
     short_optional: short_notes(piece, voices, minimum, is_optional: true),
+    helped: helped_notes(piece, voices, alone),
     voices,
     alone,
   }
@@ -261,6 +270,21 @@ fn short_notes(piece: Score, voices: [Size], minimum: Minimum, is_optional: Bool
   }
 
   short
+}
+
+fn helped_notes(piece: Score, voices: [Size], alone: [Size]) -> List<Size> {
+  proved require voices.size == alone.size == piece.notes.size
+  claim is_rising(result, piece)
+  claim every index, note in piece.notes {
+    result.has(index) == (voices[index] > alone[index] and not note.is_optional)
+  }
+
+  var helped = List<Size>()
+  for index, note in piece.notes {
+    if voices[index] > alone[index] and not note.is_optional { helped.push(index) }
+  }
+
+  helped
 }
 
 // Raises the counts of the required notes or of the optional ones, and lowers none.

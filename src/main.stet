@@ -12,7 +12,7 @@ import ./roster
 // Exits with 0 if the piece passes, 1 if it fails, and 2 if it couldn't be checked.
 data Options {
   score: cli.File,       // the piece, in the notation that README.md describes
-  roster: cli.File,      // a CSV file with the columns name, section, lowest, highest and available
+  roster: cli.File,      // a CSV file of name, section, lowest, highest, available and maybe helps
   minimum: Minimum = 1,  // the number of voices that each note needs
   assign: Bool,          // also suggest who sings each note
 }

@@ -267,6 +267,278 @@ test "any apostrophe matches any other in a name, which is printed as it was typ
   })
 }
 
+fn run_with_helps(score: Str, singers: Str, options: Str) -> CommandResult {
+  write_file("score", score)
+  write_file("roster", "name,section,lowest,highest,available,helps\n{singers}\n")
+  run_command("score roster {options}")
+}
+
+test "a short note's row counts helpers, and a note that's still short can need help"
+    with scenarios {
+  score = """
+    part A: Alto, treble
+    part T: Tenor, treble8vb
+    measure 1
+    A: E4 E4 E4
+    T: C5 G5 C4
+    measure 2
+    A: E4
+    T: A5
+    """
+  singers = """
+    Eve,Alto,G3,D5,yes,
+    Fay,Alto,F3,D5,yes,Tenor
+    Gia,Alto,G3,C5,yes,
+    Ida,Alto,F3,C5,no,Tenor
+    Hal,Tenor,C3,G4,yes,
+    Ian,Tenor,D3,F4,yes,
+    """
+  stdout = """
+    Each note needs 2 voices.
+      Alto: 3 of 4 available
+      Tenor: 2 of 2 available; 1 can help
+
+    Required notes that lack voices:
+      Measure 1  beat 3  T  C3 (written C4)  1 of 2  1 in range
+      Measure 2  beat 1  T  A4 (written A5)  1 of 2  1 in range; unavailable: Ida
+
+    Required notes that need help:
+      Measure 1  beat 2  T  G4 (written G5)  1 alone, 2 with help
+      Measure 2  beat 1  T  A4 (written A5)  0 alone, 1 with help
+
+    FAIL: too few voices for 2 required notes in 2 measures.
+
+    """
+  with_tool(() => {
+    expect run_with_helps(score, singers, "-m 2") == CommandResult { exit_code: 1, stdout }
+  })
+}
+
+test "a helper stays with her own section's later note" with scenarios {
+  score = """
+    part A: Alto, treble
+    part T: Tenor, treble8vb
+    measure 1
+    T: A5:2 A5:2
+    A: r E4 r:2
+    """
+  singers = """
+    Fay,Alto,F3,D5,yes,Tenor
+    Hal,Tenor,C3,G4,yes,
+    """
+  stdout = """
+    Each note needs 1 voice.
+      Tenor: 1 of 1 available; 1 can help
+      Alto: 1 of 1 available
+
+    Required notes that lack voices:
+      Measure 1  beat 1  T  A4 (written A5)  0 of 1  1 in range, shared with A E4
+
+    Required notes that need help:
+      Measure 1  beat 3  T  A4 (written A5)  0 alone, 1 with help
+
+    FAIL: too few voices for 1 required note in 1 measure.
+
+    """
+  with_tool(() => {
+    expect run_with_helps(score, singers, "") == CommandResult { exit_code: 1, stdout }
+  })
+}
+
+test "help doesn't lower a short note's count to cover another" with scenarios {
+  score = """
+    part A: Alto, treble
+    part T: Tenor, treble8vb
+    measure 1
+    T: C5
+    A: E4
+    """
+  singers = """
+    Fay,Alto,F3,D5,yes,Tenor
+    Hal,Tenor,C3,G4,yes,
+    """
+  stdout = """
+    Each note needs 2 voices.
+      Tenor: 1 of 1 available; 1 can help
+      Alto: 1 of 1 available
+
+    Required notes that lack voices:
+      Measure 1  beat 1  T  C4 (written C5)  1 of 2  2 in range, shared with A E4
+                 beat 1  A  E4               1 of 2  1 in range
+
+    FAIL: too few voices for 2 required notes in 1 measure.
+
+    """
+  with_tool(() => {
+    expect run_with_helps(score, singers, "-m 2") == CommandResult { exit_code: 1, stdout }
+  })
+}
+
+test "a section can consist of helpers, and a misspelled one is pointed out" with scenarios {
+  score = """
+    part S: Soprano, treble
+    measure 1
+    S: C5 G5
+    """
+  singers = """
+    Bea,Soprano 2,A3,G5,yes,soprano + Atlo + SOPRANO
+    Ann,Soprano 1,C4,B5,yes,Soprano 1+Soprano+Soprano 2
+    """
+  stdout = """
+    Each note needs 2 voices.
+      Soprano: the roster has nobody in this section; 2 can help
+      Soprano 2: 1 of 1 available, but the score has no notes for this section; 1 can help
+      Soprano 1: 1 of 1 available, but the score has no notes for this section
+      Atlo: named under helps, but has no notes or singers
+
+    Required notes that need help:
+      Measure 1  beat 1  S  C5  0 alone, 2 with help
+                 beat 2  S  G5  0 alone, 2 with help
+
+    PASS: every required note has enough voices, 2 of them with help.
+
+    """
+  with_tool(() => {
+    expect run_with_helps(score, singers, "-m 2") == CommandResult { exit_code: 0, stdout }
+  })
+}
+
+test "someone fills in for a helper, and both are shown with their sections" with scenarios {
+  score = """
+    part S: Soprano, treble
+    part A: Alto, treble
+    part T: Tenor, treble8vb
+    measure 1
+    S: C5
+    A: E4
+    T: [G4 C4]
+    """
+  singers = """
+    Ann,Soprano,C4,A5,yes,
+    Bea,Soprano,C4,G5,yes,Alto
+    Fay,Alto,F3,D5,yes,Tenor
+    Hal,Tenor,C3,G4,yes,
+    """
+  stdout = """
+    Each note needs 1 voice.
+      Soprano: 2 of 2 available
+      Alto: 1 of 1 available; 1 can help
+      Tenor: 1 of 1 available; 1 can help
+
+    Suggested singers:
+      Measure 1  beat 1  S  C5               Ann
+                 beat 1  A  E4               Bea (Soprano)
+                 beat 1  T  G3 (written G4)  Fay (Alto)
+                 beat 1  T  C3 (written C4)  Hal
+
+    Required notes that need help:
+      Measure 1  beat 1  T  C3 (written C4)  0 alone, 1 with help
+
+    PASS: every required note has enough voices, 1 of them with help.
+
+    """
+  with_tool(() => {
+    expect run_with_helps(score, singers, "--assign") == CommandResult { exit_code: 0, stdout }
+  })
+}
+
+test "an alto leaves her optional note for the tenors, and may help with theirs" with scenarios {
+  score = """
+    part A: Alto, treble
+    part T: Tenor, treble8vb
+    measure 1
+    A: E4? F4? r
+    T: A5 C5 [A5? C5]
+    """
+  singers = """
+    Fay,Alto,F3,D5,yes,Tenor
+    Hal,Tenor,C3,G4,yes,
+    """
+  stdout = """
+    Each note needs 1 voice.
+      Alto: 1 of 1 available
+      Tenor: 1 of 1 available; 1 can help
+
+    Suggested singers:
+      Measure 1  beat 1  A  E4               nobody
+                 beat 1  T  A4 (written A5)  Fay (Alto)
+                 beat 2  A  F4               Fay
+                 beat 2  T  C4 (written C5)  Hal
+                 beat 3  T  A4 (written A5)  Fay (Alto)
+                 beat 3  T  C4 (written C5)  Hal
+
+    Optional notes that lack voices:
+      Measure 1  beat 1  A  E4  0 of 1  1 in range, shared with T A4
+
+    Required notes that need help:
+      Measure 1  beat 1  T  A4 (written A5)  0 alone, 1 with help
+
+    PASS: every required note has enough voices, 1 of them with help.
+
+    """
+  with_tool(() => {
+    expect run_with_helps(score, singers, "--assign") == CommandResult { exit_code: 0, stdout }
+  })
+}
+
+test "no helper is named in a passage that needs none" with scenarios {
+  score = """
+    part A: Alto, treble
+    part T: Tenor, treble8vb
+    measure 1
+    A: E4 r
+    T: C5 D5
+    """
+  singers = """
+    Fay,Alto,F3,G4,yes,Tenor
+    Hal,Tenor,C3,A4,yes,Alto
+    """
+  stdout = """
+    Each note needs 1 voice.
+      Alto: 1 of 1 available; 1 can help
+      Tenor: 1 of 1 available; 1 can help
+
+    Suggested singers:
+      Measure 1  beat 1  A  E4               Fay
+                 beat 1  T  C4 (written C5)  Hal
+                 beat 2  T  D4 (written D5)  Hal
+
+    PASS: every required note has enough voices.
+
+    """
+  with_tool(() => {
+    expect run_with_helps(score, singers, "--assign") == CommandResult { exit_code: 0, stdout }
+  })
+}
+
+test "an empty name under helps exits with 2" with scenarios {
+  with_tool(() => {
+    ran = run_with_helps(
+      "part A: Alto, treble\npart T: Tenor, treble8vb\nmeasure 1\nA: E4\nT: C5\n",
+      "Hal,Tenor,C3,G4,yes,\nFay,Alto,F3,D5,yes,Tenor+",
+      "",
+    )
+    expect ran.exit_code == 2 and ran.stdout == "" and ran.stderr.contains("line 3")
+  })
+}
+
+test "an unavailable singer is no help, but her misspelling is pointed out once" with scenarios {
+  stdout = """
+    Each note needs 1 voice.
+      Tenor: 1 of 1 available
+      Alto: 0 of 2 available, but the score has no notes for this section
+      Tenr: named under helps, but has no notes or singers
+
+    PASS: every required note has enough voices.
+
+    """
+  singers = "Hal,Tenor,C3,G4,yes,Tenor\nFay,Alto,F3,D5,no,Tenor+Tenr\nGia,Alto,F3,D5,no,TENR"
+  with_tool(() => {
+    expect run_with_helps("part T: Tenor, treble\nmeasure 1\nT: C4", singers, "")
+      == CommandResult { exit_code: 0, stdout }
+  })
+}
+
 data Drawn { notes: List<DrawnNote>, singers: List<DrawnSinger> }
 
 // Writes a drawn piece and choir to the files `score` and `roster`.

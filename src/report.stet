@@ -13,9 +13,10 @@ import ./singers { Choir, Section, Singer }
 pub data Report { piece: Score, choir: Choir, coverage: Coverage }
 
 pub fn Report.render(self, with_assignments: Bool) -> Text {
-  claim has_table(result, "Required", @piece, @coverage.short_required)
-  claim has_table(result, "Optional", @piece, @coverage.short_optional)
-  claim ends_with_verdict(result, @coverage.short_required.size)
+  claim has_table(result, "Required notes that lack voices", @piece, @coverage.short_required)
+  claim has_table(result, "Optional notes that lack voices", @piece, @coverage.short_optional)
+  claim has_table(result, "Required notes that need help", @piece, @coverage.helped)
+  claim ends_with_verdict(result, @coverage.short_required.size, @coverage.helped.size)
 
   // The cautions are only about covered notes, which are much the quickest to assign.
   down_to: assignments.Priority = if with_assignments { :optional } else { :covered }
@@ -25,6 +26,7 @@ pub fn Report.render(self, with_assignments: Bool) -> Text {
     if with_assignments { @suggestions(assigned) } else { "" },
     @shortages("Required", @coverage.short_required),
     @shortages("Optional", @coverage.short_optional),
+    @reliance_on_help(),
     @cautions(assigned),
     @verdict(),
   ]
@@ -39,12 +41,21 @@ fn Report.heading(self) -> Text {
   // A section that's in only one of the files may be misspelled, so those are pointed out.
   var listed = Set<Text>()
   for note in @piece.notes {
-    if listed.add(note.section.key) { lines.push(@attendance(note.section)) }
+    if listed.add(note.section.key) {
+      lines.push(@attendance(note.section) + @helpers(note.section))
+    }
   }
 
   for singer in @choir.singers {
     if listed.add(singer.section.key) {
-      lines.push("{@attendance(singer.section)}, but the score has no notes for this section")
+      remark = ", but the score has no notes for this section"
+      lines.push(@attendance(singer.section) + remark + @helpers(singer.section))
+    }
+  }
+
+  for section in @choir.singers.flat_map(singer => singer.helps) {
+    if listed.add(section.key) {
+      lines.push("  {section.name}: named under helps, but has no notes or singers")
     }
   }
 
@@ -58,6 +69,11 @@ fn Report.attendance(self, section: Section) -> Text {
   }
 
   "  {section.name}: {members.count(singer => singer.is_available)} of {members.size} available"
+}
+
+fn Report.helpers(self, section: Section) -> Text {
+  count = @choir.singers.count(singer => singer.is_available and singer.offers_help(section))
+  if count == 0 { "" } else { "; {count} can help" }
 }
 
 // Lists some notes in a table, with `details` after each. It's empty if there are none.
@@ -136,6 +152,15 @@ fn Report.rivals(self, index: Size, in_range: [Singer]) -> List<Text> {
   found
 }
 
+fn Report.reliance_on_help(self) -> Text {
+  claim @coverage.helped.is_empty()
+    or is_table(result, "Required notes that need help", @piece, @coverage.helped)
+
+  @by_measure("Required notes that need help", @coverage.helped, index => [
+    "{@coverage.alone[index]} alone, {@coverage.voices[index]} with help",
+  ])
+}
+
 fn Report.suggestions(self, assigned: [List<Size>]) -> Text {
   @by_measure("Suggested singers", @piece.indexes(), index => {
     chosen = assigned[index].map(number => @choir.singers[number])
@@ -168,9 +193,14 @@ fn Report.cautions(self, assigned: [List<Size>]) -> Text {
 fn names(singers: [Singer]) -> Text { singers.map(singer => singer.name).sorted().join(", ") }
 
 fn Report.verdict(self) -> Text {
-  claim is_verdict(result, @coverage.short_required.size)
+  claim is_verdict(result, @coverage.short_required.size, @coverage.helped.size)
 
-  if @coverage.passes() { return "PASS: every required note has enough voices.\n" }
+  if @coverage.passes() {
+    helped = @coverage.helped.size
+    if helped == 0 { return "PASS: every required note has enough voices.\n" }
+    return "PASS: every required note has enough voices, {helped.with_commas()} of them with help.\n"
+  }
+
   short = @coverage.short_required
   measures = Set.of(short.map(index => @piece.notes[index].measure))
   "FAIL: too few voices for {short.size.with_noun("required note")} in {measures.size.with_noun("measure")}.\n"
