@@ -1,6 +1,6 @@
 import ./coverage { Minimum, assess }
 import ./samples { SmallChoir, SmallMinimum, SmallNote, SmallScore }
-import ./samples { small_choir, small_score, soprano_lines, sopranos }
+import ./samples { each_layout, small_choir, small_score, soprano_lines, sopranos }
 
 fn suggested(lines: Str, ranges: Str, minimum: Minimum = 1) -> List<Text> {
   piece = soprano_lines(lines)
@@ -17,7 +17,12 @@ test "a held note is left open if nobody can stay on it" {
   expect suggested("E5:2 | A5 C4", "Ann,D4,A5 Bea,C4,F5") == ["", "Ann", "Bea"]
 }
 
-test "a suggestion can be sung" (people: SmallChoir, notes: SmallScore, minimum: SmallMinimum) {
+test "a suggestion can be sung" (
+  drawn_people: SmallChoir,
+  drawn_notes: SmallScore,
+  minimum: SmallMinimum,
+) {
+  (people, notes) = each_layout(drawn_people, drawn_notes)
   piece = small_score(notes)
   choir = small_choir(people)
   counts = assess(piece, choir, minimum)
@@ -33,10 +38,11 @@ test "a suggestion can be sung" (people: SmallChoir, notes: SmallScore, minimum:
 }
 
 test "chords in one rhythm get all of their voices" (
-  people: SmallChoir,
-  notes: SmallScore,
+  drawn_people: SmallChoir,
+  drawn_notes: SmallScore,
   minimum: SmallMinimum,
 ) {
+  (people, notes) = each_layout(drawn_people, drawn_notes)
   piece =
     small_score(notes.map(note => SmallNote { ..note, start: note.start % 2, extra_length: 0 }))
   choir = small_choir(people)

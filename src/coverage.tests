@@ -1,5 +1,7 @@
 import ./samples { SmallChoir, SmallMinimum, SmallNote, SmallScore, SmallSinger }
-import ./samples { choir_of, score_of, small_choir, small_score, soprano_lines, sopranos }
+import ./samples {
+  choir_of, each_layout, score_of, small_choir, small_score, soprano_lines, sopranos,
+}
 
 fn counted(lines: Str, ranges: Str, minimum: Minimum) -> List<Size> {
   assess(soprano_lines(lines), sopranos(ranges), minimum).voices
@@ -72,6 +74,11 @@ test "an optional note may have helpers, and gives way to any section's required
   expect helped("A: E4 F4? | T: A4:2", choir, 1) == "1 0 0 -> 1 0 0"
 }
 
+fn model_suits(singer: SmallSinger, note: SmallNote) -> Bool {
+  (singer.helps or singer.is_alto == note.is_alto)
+    and (note.step - singer.one_end) * (note.step - singer.other_end) <= 0
+}
+
 // The model tries every way to put the singers on the notes that sound at one beat.
 fn model_divides(
   people: [SmallSinger],
@@ -84,7 +91,7 @@ fn model_divides(
     if lacking[index] > 0 and note.start <= beat <= note.start + note.extra_length {
       is_complete = false
       singer = people.first() else return false
-      if (note.step - singer.one_end) * (note.step - singer.other_end) > 0 { continue }
+      if not model_suits(singer, note) { continue }
       lacking[index] -= 1
       works = model_divides(people[1..], notes, edit lacking, beat)
       lacking[index] += 1
@@ -125,7 +132,7 @@ fn model_most_required(
   if model_most_required(people[1..], notes, edit lacking, beat) is some(rest) { totals.push(rest) }
   for index in open {
     note = notes[index]
-    if (note.step - singer.one_end) * (note.step - singer.other_end) > 0 { continue }
+    if not model_suits(singer, note) { continue }
     lacking[index] -= 1
     if model_most_required(people[1..], notes, edit lacking, beat) is some(rest) {
       totals.push(rest + Int(not note.is_optional))
@@ -158,19 +165,22 @@ fn model_can_spare(
 }
 
 test "agrees with trying every division" (
-  people: SmallChoir,
-  drawn: SmallScore,
+  drawn_people: SmallChoir,
+  drawn_notes: SmallScore,
   minimum: SmallMinimum,
 ) {
-  notes = drawn.sorted_by(note => note.start)
+  (people, notes) = each_layout(drawn_people, drawn_notes.sorted_by(note => note.start))
   choir = small_choir(people)
   voices = assess(small_score(notes), choir, minimum).voices
   expect model_can_sing(people, notes, index => voices[index])
   expect model_can_spare(people, notes, minimum, index => voices[index])
 
+  unhelped = small_choir(people.map(singer => SmallSinger { ..singer, helps: false }))
+  alone = assess(small_score(notes), unhelped, minimum).voices
   var required = List<Size>()
   for index, note in notes {
     if not note.is_optional { required.push(voices[index]) }
+    expect note.is_optional or voices[index] >= alone[index]
     if voices[index] < minimum {
       more = List.filled_by(voices.size, other => voices[other] + Int(other == index))
       expect not model_can_sing(people, notes, other => more[other])

@@ -37,11 +37,24 @@ pub fn score_of(lines: Str) -> Score {
 
 // Generated music has few pitches and beats, so that its notes often compete for singers.
 pub type Step = Int where 0 <= it <= 3
-pub data SmallSinger { one_end: Step, other_end: Step }
-pub data SmallNote { step: Step, start: Step, extra_length: Step, is_optional: Bool }
+pub data SmallSinger { one_end: Step, other_end: Step, is_alto: Bool, helps: Bool }
+pub data SmallNote { step: Step, start: Step, extra_length: Step, is_optional: Bool, is_alto: Bool }
 pub type SmallChoir = List<SmallSinger> where it.size <= 4
 pub type SmallScore = List<SmallNote> where it.size <= 6
 pub type SmallMinimum = Int where 1 <= it <= 3
+
+// Has a test run twice: with tenors only, who compete the most, and with the altos that were drawn.
+pub fn each_layout(people: SmallChoir, notes: SmallScore) -> (SmallChoir, SmallScore) {
+  if each(false, true) { return (people, notes) }
+  (
+    people.map(singer => SmallSinger { ..singer, is_alto: false, helps: false }),
+    notes.map(note => SmallNote { ..note, is_alto: false }),
+  )
+}
+
+fn small_section(is_alto: Bool) -> Section {
+  Section(if is_alto { "Alto" } else { "Tenor" })
+}
 
 fn small_pitch(step: Step, octave: Octave) -> Pitch {
   Pitch { letter: Letter.all[step], accidental: :natural, octave }
@@ -49,18 +62,19 @@ fn small_pitch(step: Step, octave: Octave) -> Pitch {
 
 pub fn small_choir(ranges: SmallChoir) -> Choir {
   Choir(List.filled_by(ranges.size, index => Singer {
-    name: "Tenor {index}",
-    section: Section("Tenor"),
+    name: "Singer {index}",
+    section: small_section(ranges[index].is_alto),
     lowest: small_pitch(min(ranges[index].one_end, ranges[index].other_end), 3),
     highest: small_pitch(max(ranges[index].one_end, ranges[index].other_end), 3),
     is_available: true,
+    helps: if ranges[index].helps { [small_section(not ranges[index].is_alto)] } else { [] },
   }))
 }
 
 pub fn small_score(notes: SmallScore) -> Score {
   Score(none, notes.map(note => Note {
     part_name: "T",
-    section: Section("Tenor"),
+    section: small_section(note.is_alto),
     written: small_pitch(note.step, 4),
     clef: :treble8vb,
     is_optional: note.is_optional,
