@@ -18,7 +18,14 @@ pub data DrawnNote {
   end: Int,
 }
 
-pub data DrawnSinger { name: Text, section: Text, lowest: Int, highest: Int, is_available: Bool }
+pub data DrawnSinger {
+  name: Text,
+  section: Text,
+  lowest: Int,
+  highest: Int,
+  is_available: Bool,
+  helps: List<Text>,
+}
 
 // The notes are in the order that they start, and then in the order that they're written.
 pub data DrawnScore { text: Text, notes: List<DrawnNote> }
@@ -226,24 +233,32 @@ fn other_cell(edit rng: Rng, separator: Str) -> Text {
   if cell.contains(separator) or cell.has('\n') { "\"{cell}\"" } else { cell }
 }
 
-pub fn draw_roster(edit rng: Rng) -> DrawnRoster {
+// Returns the names in a `helps` cell, which may repeat, be her own section or be misspelled.
+fn draw_helps(edit rng: Rng) -> List<Text> {
+  List.filled_by(pick(edit rng, [0, 0, 1, 1, 2, 3]), _ => pick(edit rng, sections + ["tenr"]))
+}
+
+pub fn draw_roster(edit rng: Rng, with_helps: Bool) -> DrawnRoster {
   separator = pick(edit rng, [",", ";", "\t", "|"])
   others = rng.below(4)
-  var columns = List.filled_by(5 + others, column => column), singers = List<DrawnSinger>()
+  var needed: List<Text> = ["name", "section", "lowest", "highest", "available"]
+  if with_helps { needed.push("helps") }
+  var columns = List.filled_by(needed.size + others, column => column)
+  var singers = List<DrawnSinger>()
   rng.shuffle(edit columns)
-  needed = ["name", "section", "lowest", "highest", "available"]
   header = needed.map(name => retyped(edit rng, name))
     + List.filled_by(others, _ => other_cell(edit rng, separator))
   var text = columns.map(column => header[column]).join(separator)
   most = pick(edit rng, [8, 20, 50])
   for number in 0..=rng.below(most) {
     lowest = pick(edit rng, [40, 58, 58, 59, 60, 62])
-    singer = DrawnSinger {
+    var singer = DrawnSinger {
       name: "Zoë {number}",
       section: pick(edit rng, sections),
       lowest,
       highest: max(lowest, pick(edit rng, [59, 61, 62, 63, 63, 84])),
       is_available: not one_in(edit rng, 5),
+      helps: [],
     }
 
     answers = if singer.is_available { ["yes", "y", "true"] } else { ["no", "n", "false"] }
@@ -254,6 +269,14 @@ pub fn draw_roster(edit rng: Rng) -> DrawnRoster {
       pitch_text(edit rng, singer.highest),
       retyped(edit rng, pick(edit rng, answers)),
     ]
+    if with_helps {
+      named = draw_helps(edit rng)
+      cells.push(named.map(name => retyped(edit rng, name)).join(pick(edit rng, ["+", " + "])))
+      for name in named {
+        if name != singer.section { singer.helps.push_unique(name) }
+      }
+    }
+
     for _ in 0..others { cells.push(other_cell(edit rng, separator)) }
     text += pick(edit rng, ["\n", "\r\n", "\n\n"])
     text += columns.map(column => cells[column]).join(separator)

@@ -1,5 +1,6 @@
 import ./coverage { Minimum, assess }
-import ./samples { choir_of, score_of }
+import ./samples { SmallChoir, SmallMinimum, SmallScore }
+import ./samples { choir_of, score_of, small_choir, small_score }
 
 // The notes are in the order that they start.
 fn suggested(lines: Str, rows: Str, minimum: Minimum = 1) -> List<Text> {
@@ -46,4 +47,24 @@ test "a singer whom another section's short note could use isn't on an optional 
   music = "A: E4 G3? | T: A4:2"
   expect suggested(music, "Fay,Alto,F3,D5,Tenor") == ["Fay", "", ""]
   expect suggested(music, "Fay,Alto,F3,D5,Tenor Hal,Tenor,C3,C4,Alto") == ["Fay", "", "Hal"]
+}
+
+test "no helper is named if the same counts can be filled without help" (
+  people: SmallChoir,
+  notes: SmallScore,
+  minimum: SmallMinimum,
+) {
+  piece = small_score(notes)
+  choir = small_choir(people)
+  counts = assess(piece, choir, minimum)
+  unhelped = choir.without_help()
+  own = assignments.suggest(piece, unhelped, assess(piece, unhelped, minimum))
+  if own.map(numbers => numbers.size) != counts.voices { return }
+
+  // An optional note can't keep its own singer if another section's short note could use her.
+  if not counts.passes() and piece.notes.any(note => note.is_optional) { return }
+  for index, numbers in assignments.suggest(piece, choir, counts) {
+    expect numbers.size == counts.voices[index]
+    expect numbers.all(number => choir.singers[number].is_in(piece.notes[index].section))
+  }
 }

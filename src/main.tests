@@ -1,5 +1,6 @@
 // These tests run the real main on a simulated machine.
 import random
+import unicode
 import server/scenarios { CommandResult, run_command, start_command, write_file }
 import ./drawn { DrawnNote, DrawnSinger, draw_roster, draw_score }
 import ./model
@@ -542,9 +543,9 @@ test "an unavailable singer is no help, but her misspelling is pointed out once"
 data Drawn { notes: List<DrawnNote>, singers: List<DrawnSinger> }
 
 // Writes a drawn piece and choir to the files `score` and `roster`.
-fn write_drawn(edit rng: random.Rng) -> Drawn {
+fn write_drawn(edit rng: random.Rng, with_helps: Bool) -> Drawn {
   piece = draw_score(edit rng)
-  choir = draw_roster(edit rng)
+  choir = draw_roster(edit rng, with_helps)
   write_file("score", piece.text)
   write_file("roster", choir.text)
   Drawn { notes: piece.notes, singers: choir.singers }
@@ -612,6 +613,26 @@ fn Drawn.expect_shortages(self, rows: [List<Text>], short: [Int], voices: [Int],
   }
 }
 
+fn Drawn.expect_helpers_in_heading(self, stdout: Str) {
+  lines = stdout.cut_text("\n\n").0.lines().map(line => plain_text(line))
+  known = @notes.map(note => note.section) + @singers.map(singer => singer.section)
+  for section in ["alto 2", "ténor", "bass", "tenr"] {
+    line = lines.first_where(each => each.starts_with("{section}:")) else ""
+    offers = @singers.filter(singer => singer.helps.has(section))
+    if not known.has(section) {
+      stray = "{section}: named under helps, but has no notes or singers"
+      expect line == if offers.is_empty() { "" } else { stray }
+      continue
+    }
+
+    count = offers.count(singer => singer.is_available)
+    expect (line.cut_text("; ").1 else "") == if count > 0 { "{count} can help" } else { "" }
+  }
+}
+
+// Undoes the ways in which a drawn name is retyped.
+fn plain_text(text: Str) -> Text { unicode.words(unicode.lower(text)).join(" ") }
+
 fn Drawn.expect_report(self, ran: CommandResult, minimum: Int) {
   voices = model.count_voices(@notes, @singers, minimum)
   short = List.filled_by(voices.size, index => Int(index)).filter(index => voices[index] < minimum)
@@ -622,10 +643,21 @@ fn Drawn.expect_report(self, ran: CommandResult, minimum: Int) {
     @expect_shortages(rows, listed, voices, minimum)
   }
 
+  alone = model.count_alone(@notes, @singers, minimum)
+  var helped = List<List<Text>>()
+  for index, note in @notes {
+    if not note.is_optional and voices[index] > alone[index] {
+      helped.push(note_cells(note) + ["{alone[index]} alone, {voices[index]} with help"])
+    }
+  }
+
+  expect table_rows(ran.stdout, "Required notes that need help") == helped
+  @expect_helpers_in_heading(ran.stdout)
   expect ran.stderr == ""
   last_line = ran.stdout.lines().last() else ""
   if model.passes(@notes, @singers, minimum) {
-    expect ran.exit_code == 0 and last_line == "PASS: every required note has enough voices."
+    help = if helped.is_empty() { "" } else { ", {helped.size} of them with help" }
+    expect ran.exit_code == 0 and last_line == "PASS: every required note has enough voices{help}."
   } else {
     notes = required.size.with_noun("required note")
     measures = Set.of(required.map(index => @notes[index].measure)).size.with_noun("measure")
@@ -635,13 +667,18 @@ fn Drawn.expect_report(self, ran: CommandResult, minimum: Int) {
 
 test "the report on a drawn piece agrees with a plain checker" (seed: u64, minimum: SmallMinimum)
     with scenarios {
+  with_helps = each(false, true)
   with_tool(() => {
     var rng = random.new(seed)
     for flag in ["", " --assign"] {
-      input = write_drawn(edit rng)
+      input = write_drawn(edit rng, with_helps)
       input.expect_report(run_command("score roster -m {minimum}{flag}"), minimum)
     }
   })
+}
+
+fn Drawn.singer(self, name: Str) -> DrawnSinger {
+  @singers.first_where(singer => singer.name == name) else panic("{name} isn't in the roster")
 }
 
 fn Drawn.suggested_names(self, stdout: Str, voices: [Int]) -> List<List<Text>> {
@@ -650,11 +687,18 @@ fn Drawn.suggested_names(self, stdout: Str, voices: [Int]) -> List<List<Text>> {
 
   var all_names = List<List<Text>>()
   for index, row in rows {
-    (listed, open) = row[4].cut_text(" (")
-    names = listed.split_text(", ").filter(name => name != "nobody").map(name => copy name)
+    cell = row[4..].join(" ")
+    names =
+      cell.split_text(", ").map(item => copy item.cut_text(" (").0).filter(name => name != "nobody")
     unplaced = voices[index] - names.size
-    expect unplaced >= 0
-      and (open else "") == if unplaced > 0 { "{unplaced} left open)" } else { "" }
+    labels = names.map(name => {
+      section = @singer(name).section
+      if section == @notes[index].section { name } else { "{name} ({section})" }
+    })
+
+    listed = if names.is_empty() { "nobody" } else { labels.join(", ") }
+    open = if unplaced > 0 { " ({unplaced} left open)" } else { "" }
+    expect unplaced >= 0 and plain_text(cell) == plain_text(listed + open)
     all_names.push(names)
   }
 
@@ -672,7 +716,8 @@ fn Drawn.expect_singable(self, names: [List<Text>], voices: [Int], minimum: Int)
     }
   }
 
-  // While a note is left open, those of a lower rank that overlap it get nobody.
+  // While a note is left open, those of a lower rank that overlap it get nobody, if they're in its
+  // section or someone could sing either.
   ranks = List.filled_by(@notes.size, index => if @notes[index].is_optional {
     0
   } else if voices[index] < minimum {
@@ -684,25 +729,59 @@ fn Drawn.expect_singable(self, names: [List<Text>], voices: [Int], minimum: Int)
   for index, note in @notes {
     if names[index].size == voices[index] { continue }
     for other, rival in @notes {
-      if rival.section != note.section or not model.overlap(note, rival) { continue }
+      competes = rival.section == note.section
+        or @singers.any(
+          each => each.is_available and model.suits(each, note) and model.suits(each, rival)
+        )
+      if not competes or not model.overlap(note, rival) { continue }
       expect ranks[other] >= ranks[index] or names[other].is_empty()
     }
   }
 }
 
-// At every moment, the required notes can do as well without those who are on optional ones.
+// Whether the required notes can do as well without those who are on optional ones, at every moment
+// of this note.
+fn Drawn.has_only_spare_singers(self, note: DrawnNote, names: [List<Text>], minimum: Int) -> Bool {
+  for moment in note.start..note.end {
+    var left = copy @singers
+    for index, other in @notes {
+      if other.is_optional and other.start <= moment < other.end {
+        left.retain(singer => not names[index].has(singer.name))
+      }
+    }
+
+    if model.most_required(moment, @notes, left, minimum)
+        != model.most_required(moment, @notes, @singers, minimum) {
+      return false
+    }
+  }
+
+  true
+}
+
 fn Drawn.expect_only_spare_singers(self, names: [List<Text>], minimum: Int) {
   for note in @notes.filter(each => each.is_optional) {
-    for moment in note.start..note.end {
-      var left = copy @singers
-      for index, other in @notes {
-        if other.is_optional and other.start <= moment < other.end {
-          left.retain(singer => not names[index].has(singer.name))
-        }
-      }
+    expect @has_only_spare_singers(note, names, minimum)
+  }
+}
 
-      expect model.most_required(moment, note.section, @notes, left, minimum)
-        == model.most_required(moment, note.section, @notes, @singers, minimum)
+// Nobody of a note's own section is free to take a helper's place, unless the note is optional and
+// the required ones couldn't spare her.
+fn Drawn.expect_no_needless_helper(self, names: [List<Text>], minimum: Int) {
+  for index, note in @notes {
+    var free =
+      model.without_help(@singers).filter(each => each.is_available and model.suits(each, note))
+    for other, rival in @notes {
+      if model.overlap(note, rival) { free.retain(singer => not names[other].has(singer.name)) }
+    }
+
+    for position, name in names[index] {
+      if @singer(name).section == note.section { continue }
+      for singer in free {
+        var swapped = copy names
+        swapped[index][position] = singer.name
+        expect note.is_optional and not @has_only_spare_singers(note, swapped, minimum)
+      }
     }
   }
 }
@@ -723,17 +802,19 @@ test "the suggestions for a drawn piece can be sung, and a gap in a covered note
   seed: u64,
   minimum: SmallMinimum,
 ) with scenarios {
+  with_helps = each(false, true)
   with_tool(() => {
     var rng = random.new(seed)
 
     // Only about one piece in a hundred has such a gap.
     for _ in 0..5 {
-      input = write_drawn(edit rng)
+      input = write_drawn(edit rng, with_helps)
       voices = model.count_voices(input.notes, input.singers, minimum)
       stdout = run_command("score roster -m {minimum} --assign").stdout
       names = input.suggested_names(stdout, voices)
       input.expect_singable(names, voices, minimum)
       input.expect_only_spare_singers(names, minimum)
+      input.expect_no_needless_helper(names, minimum)
       input.expect_cautions(stdout, names, voices, minimum)
       input.expect_cautions(run_command("score roster -m {minimum}").stdout, names, voices, minimum)
     }

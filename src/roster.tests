@@ -205,13 +205,14 @@ test "the first ditto mark in any cell is refused, and without one every singer 
 
 test "a drawn choir is read back singer for singer" (seed: u64) {
   var rng = random.new(seed)
-  choir = draw_roster(edit rng)
+  choir = draw_roster(edit rng, with_helps: each(false, true))
   found = parse(choir.text).singers.map(singer => DrawnSinger {
     name: singer.name,
     section: singer.section.key,
     lowest: singer.lowest.height(),
     highest: singer.highest.height(),
     is_available: singer.is_available,
+    helps: singer.helps.map(section => section.key),
   })
 
   expect found == choir.singers.sorted_by(singer => singer.highest)
