@@ -120,12 +120,11 @@ pub fn fill_most(choir: Choir, notes: [Note], chord: [Size], seats: [Size]) -> S
     }
   }
 
-  var seating = fill_in_order(choir, notes, chord, seats)
-  if choir.has_helpers and seating.missing.any(count => count > 0) {
-    rearrange(edit seating, choir, notes, chord, seats)
+  if choir.has_helpers {
+    fill_with_help(choir, notes, chord, seats)
+  } else {
+    fill_in_order(choir, notes, chord, seats)
   }
-
-  seating
 }
 
 // Singers are placed from the lowest top note up, each on the lowest note of hers that still needs
@@ -133,15 +132,15 @@ pub fn fill_most(choir: Choir, notes: [Note], chord: [Size], seats: [Size]) -> S
 // has a top note at least as high, and so can take any higher one that she passed over.
 fn fill_in_order(choir: Choir, notes: [Note], chord: [Size], seats: [Size]) -> Seating {
   proved require is_chord_of(chord, notes) and seats.size == chord.size
+  proved require not choir.has_helpers
   claim is_seating(result, choir, notes, chord, seats)
-  claim choir.has_helpers or is_fullest(result.division, choir, notes, chord, seats)
+  claim is_fullest(result.division, choir, notes, chord, seats)
 
   var placed = List<Size?>(), missing = copy seats
   for done, singer in choir.singers {
     invariant placed.size == done and missing.size == chord.size
     invariant every at in 0..chord.size { missing[at] == seats[at] - voices_on(placed, chord[at]) }
-    invariant is_division(placed, choir.singers[..done], notes)
-    invariant choir.has_helpers or loses_nothing(placed, choir.singers, notes, chord, seats)
+    invariant loses_nothing(placed, choir.singers, notes, chord, seats)
 
     position = lowest_open_note(singer, notes, chord, missing)
     proof lowest_is_safe(placed, position, choir, notes, chord, seats)
@@ -180,59 +179,62 @@ fn lowest_open_note(singer: Singer, notes: [Note], chord: [Size], missing: [Size
   lowest
 }
 
-// Brings one more singer to a short note for as long as there's a way: she leaves her note, someone
-// else fills in for her there, and so on until someone comes who was free (an augmenting path).
-fn rearrange(edit seating: Seating, choir: Choir, notes: [Note], chord: [Size], seats: [Size]) {
-  proved require is_seating(seating, choir, notes, chord, seats)
-  claim is_seating(seating, choir, notes, chord, seats)
-  claim is_fullest(seating.division, choir, notes, chord, seats)
+// A helper's notes aren't all in one section, so no order of singers is safe. This fills what it
+// can with free singers, and then brings one more to a short note for as long as there's a way: she
+// leaves her note, someone else fills in for her there, and so on until someone comes who was free
+// (an augmenting path).
+fn fill_with_help(choir: Choir, notes: [Note], chord: [Size], seats: [Size]) -> Seating {
+  proved require is_chord_of(chord, notes) and seats.size == chord.size
+  claim is_seating(result, choir, notes, chord, seats)
+  claim is_fullest(result.division, choir, notes, chord, seats)
 
   able = chord.map(note => able_singers(choir, notes[note]))
-  loop {
+  var seating = Seating { division: List.filled(choir.singers.size, none), missing: seats }
+  for at in List.filled_by(chord.size, at => Size(at)).sorted_by(at => notes[chord[at]].height()) {
+    for singer in able[at] {
+      if seating.missing[at] == 0 { break }
+      if seating.division[singer] is none { _ = seating.move_to(singer, at, chord) }
+    }
+  }
+
+  while seating.missing.any(count => count > 0) {
     recruits = find_recruits(seating.division, chord, able)
     var open = first_open(seating.missing, recruits)
-    if open is none { return }
+    if open is none { break }
     while open is some(at) {
       singer = recruits[at] else panic("a recruit only leaves a note that has a recruit")
       open = seating.move_to(singer, at, chord)
     }
   }
+
+  seating
 }
 
 // Returns the indexes of those who can sing a note.
 pub fn able_singers(choir: Choir, note: Note) -> List<Size> {
-  var able = List<Size>()
-  for index, singer in choir.singers {
-    if can_sing(singer, note) { able.push(index) }
-  }
-
-  able
+  choir.able_at(note.section, note.height())
 }
 
 // Finds a singer whom each note of a chord could gain, if there is one. Either she's free, or she's
 // on a note whose own recruit was found earlier. `able` lists those who can sing each note.
 fn find_recruits(division: [Size?], chord: [Size], able: [List<Size>]) -> List<Size?> {
   var recruits = List<Size?>.filled(chord.size, none)
+  var can_leave = division.map(sung => sung is none)
   loop {
     var has_grown = false
-    for at in 0..chord.size {
+    for at, note in chord {
       if recruits[at] is not none { continue }
-      found =
-        able[at].first_where(singer => can_leave(division[singer], chord, recruits)) else continue
+      found = able[at].first_where(singer => can_leave[singer]) else continue
       recruits[at] = found
       has_grown = true
+      for singer in able[at] {
+        if division[singer] == note { can_leave[singer] = true }
+      }
     }
 
     if not has_grown { return recruits }
   }
 }
-
-fn can_leave(sung: Size?, chord: [Size], recruits: [Size?]) -> Bool {
-  at = position_in(chord, sung) else return true
-  recruits[at] is not none
-}
-
-fn position_in(chord: [Size], sung: Size?) -> Size? { chord.find(try sung) }
 
 // Returns the position of a short note that has a recruit.
 fn first_open(missing: [Size], recruits: [Size?]) -> Size? {
@@ -245,7 +247,7 @@ fn first_open(missing: [Size], recruits: [Size?]) -> Size? {
 
 // Returns the position of the note that she leaves, if any.
 fn Seating.move_to(edit self, singer: Size, at: Size, chord: [Size]) -> Size? {
-  left = position_in(chord, @division[singer])
+  left = if @division[singer] is some(note) { chord.find(note) } else { none }
   @division[singer] = chord[at]
   @missing[at] -= 1
   if left is some(position) { @missing[position] += 1 }

@@ -38,8 +38,33 @@ pub fn Singer.reaches(self, pitch: Pitch) -> Bool {
   @lowest.height() <= pitch.height() <= @highest.height()
 }
 
-pub type Choir { pub readonly singers: List<Singer>, pub readonly has_helpers: Bool }
+// A singer's index and the heights of her range.
+data Voice { singer: Size, lowest: Int, highest: Int }
+
+// Returns the available singers who are in a section or help it.
+fn voices_for(singers: [Singer], key: Str) -> List<Voice> {
+  var voices = List<Voice>()
+  for index, singer in singers {
+    if singer.is_available
+        and (singer.section.key == key or singer.helps.any(each => each.key == key)) {
+      voices.push(Voice {
+        singer: index,
+        lowest: singer.lowest.height(),
+        highest: singer.highest.height(),
+      })
+    }
+  }
+
+  voices
+}
+
+pub type Choir {
+  pub readonly singers: List<Singer>,
+  pub readonly has_helpers: Bool,
+  by_section: Map<Text, List<Voice>>,  // saves most of the time that counting with helpers takes
+}
   claim @has_helpers == @singers.any(singer => singer.is_helper())
+  claim every key, voices in @by_section { voices == voices_for(@singers, key) }
 
   // The search for a division places those with the lowest top notes first.
   claim every later in 0..@singers.size, earlier in 0..later {
@@ -50,7 +75,15 @@ pub fn Choir.new(singers: [Singer]) -> Choir {
   claim is_permutation(result.singers, singers)
 
   sorted = singers.sorted_by(singer => singer.highest.height())
-  Choir { has_helpers: sorted.any(singer => singer.is_helper()), singers: sorted }
+  has_helpers = sorted.any(singer => singer.is_helper())
+  var by_section = Map<Text, List<Voice>>()
+  for section in sorted.flat_map(singer => singer.helps + [singer.section]) {
+    if has_helpers and not by_section.has(section.key) {
+      by_section[section.key] = voices_for(sorted, section.key)
+    }
+  }
+
+  Choir { singers: sorted, has_helpers, by_section }
 }
 
 // The same singers in the same order, with every `helps` cell blank.
@@ -58,7 +91,25 @@ pub fn Choir.without_help(self) -> Choir {
   claim result.singers.size == @singers.size and not result.has_helpers
   claim every index, singer in @singers { result.singers[index] == Singer { ..singer, helps: [] } }
 
-  Choir { singers: @singers.map(singer => Singer { ..singer, helps: [] }), has_helpers: false }
+  singers = @singers.map(singer => Singer { ..singer, helps: [] })
+  Choir { singers, has_helpers: false, by_section: Map() }
+}
+
+// Returns the indexes of the available singers who can take a section's note of this height.
+pub fn Choir.able_at(self, section: Section, height: Int) -> List<Size> {
+  voices =
+    @by_section.get(section.key) else return within(voices_for(@singers, section.key), height)
+  within(voices, height)
+}
+
+fn within(voices: [Voice], height: Int) -> List<Size> {
+  var found = List<Size>()
+  found.reserve(voices.size)
+  for voice in voices {
+    if voice.lowest <= height <= voice.highest { found.push(voice.singer) }
+  }
+
+  found
 }
 
 // Whether a section gives help or gets it.
