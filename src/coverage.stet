@@ -164,6 +164,16 @@ spec fn is_rising(indexes: [Size], piece: Score) -> Bool {
   }
 }
 
+// Help never lowers a required note's count, and `alone` is what the note gets if nobody helps.
+pub proof fn help_lowers_no_count(piece: Score, choir: Choir, minimum: Minimum) {
+  claim if assess(piece, choir, minimum) returns counts
+      and assess(piece, choir.without_help(), minimum) returns unhelped {
+    every index, note in piece.notes {
+      note.is_optional or unhelped.voices[index] == counts.alone[index] <= counts.voices[index]
+    }
+  }
+}
+
 pub fn assess(piece: Score, choir: Choir, minimum: Minimum) -> Coverage {
   claim result.passes() == can_cover(piece, choir, minimum)
 
@@ -208,6 +218,8 @@ pub fn assess(piece: Score, choir: Choir, minimum: Minimum) -> Coverage {
   claim choir.has_helpers or keeps_required(result.alone, result.voices, piece)
 
   alone = count_required(piece, choir.without_help(), minimum)
+  proof help_keeps_supply(piece, choir.without_help(), choir, alone)
+  proof silence_is_spared(piece, choir, alone, minimum)
   var voices = copy alone
   if choir.has_helpers {
     share_out(edit voices, piece, choir, minimum, is_optional: false)

@@ -1,5 +1,5 @@
 // Divides a choir among the notes that sound at one moment.
-part proofs/division
+part proofs/division, proofs/recruits
 
 import ./score { Note }
 import ./singers { Choir, Singer }
@@ -191,17 +191,34 @@ fn fill_with_help(choir: Choir, notes: [Note], chord: [Size], seats: [Size]) -> 
   able = chord.map(note => able_singers(choir, notes[note]))
   var seating = Seating { division: List.filled(choir.singers.size, none), missing: seats }
   for at in List.filled_by(chord.size, at => Size(at)).sorted_by(at => notes[chord[at]].height()) {
+    invariant is_seating(seating, choir, notes, chord, seats) and stays_in(seating.division, chord)
+
     for singer in able[at] {
+      invariant is_seating(seating, choir, notes, chord, seats)
+        and stays_in(seating.division, chord)
+
       if seating.missing[at] == 0 { break }
       if seating.division[singer] is none { _ = seating.move_to(singer, at, chord) }
     }
   }
 
   while seating.missing.any(count => count > 0) {
+    invariant is_seating(seating, choir, notes, chord, seats) and stays_in(seating.division, chord)
+
     recruits = find_recruits(seating.division, chord, able)
     var open = first_open(seating.missing, recruits)
-    if open is none { break }
+    if open is none {
+      proof closed_is_fullest(seating, choir, notes, chord, seats, able, recruits)
+      break
+    }
+
     while open is some(at) {
+      invariant is_seating(seating, choir, notes, chord, seats)
+        and stays_in(seating.division, chord)
+      invariant if open is some(position) {
+        position < chord.size and seating.missing[position] > 0
+      }
+
       singer = recruits[at] else panic("a recruit only leaves a note that has a recruit")
       open = seating.move_to(singer, at, chord)
     }
@@ -212,22 +229,52 @@ fn fill_with_help(choir: Choir, notes: [Note], chord: [Size], seats: [Size]) -> 
 
 // Returns the indexes of those who can sing a note.
 pub fn able_singers(choir: Choir, note: Note) -> List<Size> {
+  claim every singer in result { singer < choir.singers.size }
+  claim every index, singer in choir.singers { result.has(index) == can_sing(singer, note) }
+
   choir.able_at(note.section, note.height())
 }
 
 // Finds a singer whom each note of a chord could gain, if there is one. Either she's free, or she's
 // on a note whose own recruit was found earlier. `able` lists those who can sing each note.
 fn find_recruits(division: [Size?], chord: [Size], able: [List<Size>]) -> List<Size?> {
+  proved require able.size == chord.size and stays_in(division, chord)
+  proved require every at in 0..chord.size {
+    (every singer in able[at] { singer < division.size })
+      and every singer, sung in division { sung != chord[at] or able[at].has(singer) }
+  }
+
+  claim is_closed(division, chord, able, result)
+  claim every at, recruit in result {
+    if recruit is some(singer) { able[at].has(singer) }
+  }
+
   var recruits = List<Size?>.filled(chord.size, none)
   var can_leave = division.map(sung => sung is none)
   loop {
+    invariant is_found_so_far(division, chord, able, recruits, can_leave)
+
     var has_grown = false
     for at, note in chord {
+      invariant is_found_so_far(division, chord, able, recruits, can_leave)
+      invariant has_grown or every done in 0..at {
+        recruits[done] is not none or every singer in able[done] { not can_leave[singer] }
+      }
+
       if recruits[at] is not none { continue }
       found = able[at].first_where(singer => can_leave[singer]) else continue
       recruits[at] = found
       has_grown = true
-      for singer in able[at] {
+      spec before = can_leave
+      for done, singer in able[at] {
+        invariant can_leave.size == division.size and every each in 0..division.size {
+          if before[each] { can_leave[each] }
+        }
+
+        invariant every earlier in 0..done {
+          division[able[at][earlier]] != note or can_leave[able[at][earlier]]
+        }
+
         if division[singer] == note { can_leave[singer] = true }
       }
     }
@@ -238,6 +285,13 @@ fn find_recruits(division: [Size?], chord: [Size], able: [List<Size>]) -> List<S
 
 // Returns the position of a short note that has a recruit.
 fn first_open(missing: [Size], recruits: [Size?]) -> Size? {
+  proved require missing.size == recruits.size
+  claim if result is some(at) {
+    at < missing.size and missing[at] > 0
+  } else {
+    every at, count in missing { count == 0 or recruits[at] is none }
+  }
+
   for at, count in missing {
     if count > 0 and recruits[at] is not none { return at }
   }

@@ -30,6 +30,16 @@ pub fn Report.render(self, with_assignments: Bool) -> Text {
     @cautions(assigned),
     @verdict(),
   ]
+  paragraphs(blocks)
+}
+
+// Puts a blank line between the blocks that aren't empty.
+fn paragraphs(blocks: [Text]) -> Text {
+  claim every block in blocks { result.contains(block) }
+  claim if blocks.size > 1 and blocks[0] != "" and blocks[blocks.size - 1] != "" {
+    result.ends_with("\n" + blocks[blocks.size - 1])
+  }
+
   blocks.filter(block => not block.is_empty()).join("\n")
 }
 

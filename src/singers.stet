@@ -41,12 +41,28 @@ pub fn Singer.reaches(self, pitch: Pitch) -> Bool {
 // A singer's index and the heights of her range.
 data Voice { singer: Size, lowest: Int, highest: Int }
 
+pub fn sings_with(singer: Singer, key: Str) -> Bool {
+  singer.is_available and (singer.section.key == key or singer.helps.any(each => each.key == key))
+}
+
 // Returns the available singers who are in a section or help it.
 fn voices_for(singers: [Singer], key: Str) -> List<Voice> {
+  claim every voice in result {
+    voice.singer < singers.size
+      and sings_with(singers[voice.singer], key)
+      and voice.lowest == singers[voice.singer].lowest.height()
+      and voice.highest == singers[voice.singer].highest.height()
+  }
+
+  claim every index, singer in singers {
+    if sings_with(singer, key) {
+      any voice in result { voice.singer == index }
+    }
+  }
+
   var voices = List<Voice>()
   for index, singer in singers {
-    if singer.is_available
-        and (singer.section.key == key or singer.helps.any(each => each.key == key)) {
+    if sings_with(singer, key) {
       voices.push(Voice {
         singer: index,
         lowest: singer.lowest.height(),
@@ -86,23 +102,48 @@ pub fn Choir.new(singers: [Singer]) -> Choir {
   Choir { singers: sorted, has_helpers, by_section }
 }
 
-// The same singers in the same order, with every `helps` cell blank.
-pub fn Choir.without_help(self) -> Choir {
-  claim result.singers.size == @singers.size and not result.has_helpers
-  claim every index, singer in @singers { result.singers[index] == Singer { ..singer, helps: [] } }
+// Whether these are the same singers in the same order, and nobody who's available helps.
+pub spec fn Choir.is_unhelped(self, whole: Choir) -> Bool {
+  @singers.size == whole.singers.size and every index, singer in @singers {
+    not singer.is_helper()
+      and identical(singer, Singer { ..whole.singers[index], helps: singer.helps })
+  }
+}
 
+pub fn Choir.without_help(self) -> Choir {
+  claim result.is_unhelped(self) and not result.has_helpers
+  claim @has_helpers or identical(result, self)
+
+  if not @has_helpers { return self }
   singers = @singers.map(singer => Singer { ..singer, helps: [] })
   Choir { singers, has_helpers: false, by_section: Map() }
 }
 
 // Returns the indexes of the available singers who can take a section's note of this height.
 pub fn Choir.able_at(self, section: Section, height: Int) -> List<Size> {
+  claim every index in result { index < @singers.size }
+  claim every index, singer in @singers {
+    result.has(index)
+      == (sings_with(singer, section.key)
+        and singer.lowest.height() <= height <= singer.highest.height())
+  }
+
   voices =
     @by_section.get(section.key) else return within(voices_for(@singers, section.key), height)
   within(voices, height)
 }
 
 fn within(voices: [Voice], height: Int) -> List<Size> {
+  claim every index in result {
+    any voice in voices {
+      voice.singer == index and voice.lowest <= height <= voice.highest
+    }
+  }
+
+  claim every voice in voices {
+    if voice.lowest <= height <= voice.highest { result.has(voice.singer) }
+  }
+
   var found = List<Size>()
   found.reserve(voices.size)
   for voice in voices {

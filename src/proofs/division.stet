@@ -77,6 +77,7 @@ proof fn lowest_is_safe(
   chord: [Size],
   seats: [Size],
 ) {
+  require not choir.has_helpers
   require placed.size < choir.singers.size
     and is_chord_of(chord, notes)
     and seats.size == chord.size
@@ -107,6 +108,7 @@ proof fn exchange(
   chord: [Size],
   seats: [Size],
 ) {
+  require not choir.has_helpers
   require placed.size < choir.singers.size
     and is_chord_of(chord, notes)
     and seats.size == chord.size

@@ -1,8 +1,10 @@
 // Why comparing two shortfalls tells whether the optional notes have only spare singers.
 part of coverage
 
+// The optional notes start at 0, which takes no singers.
 proof fn silence_is_spared(piece: Score, choir: Choir, voices: [Size], minimum: Minimum) {
-  require voices.size == piece.notes.size and every count in voices { count == 0 }
+  require voices.size == piece.notes.size
+    and every index, note in piece.notes { not note.is_optional or voices[index] == 0 }
   claim can_spare(piece, choir, voices, minimum)
 
   rest: Size? = none
@@ -21,7 +23,8 @@ proof fn some_division_is_best(
   minimum: Minimum,
   tick: Size,
 ) {
-  require voices.size == piece.notes.size and every count in voices { count == 0 }
+  require voices.size == piece.notes.size
+    and every index, note in piece.notes { not note.is_optional or voices[index] == 0 }
   require is_division(division, choir.singers, piece.notes)
   claim can_spare_at(piece, choir, voices, minimum, tick)
   decreases piece.notes.size * minimum - required_voices(division, piece, minimum, tick)
