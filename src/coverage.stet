@@ -218,6 +218,8 @@ pub fn assess(piece: Score, choir: Choir, minimum: Minimum) -> Coverage {
   claim choir.has_helpers or keeps_required(result.alone, result.voices, piece)
 
   alone = count_required(piece, choir.without_help(), minimum)
+
+  // Help only adds ways to divide the choir, so the counts can go on from these.
   proof help_keeps_supply(piece, choir.without_help(), choir, alone)
   proof silence_is_spared(piece, choir, alone, minimum)
   var voices = copy alone
@@ -257,7 +259,6 @@ fn count_required(piece: Score, choir: Choir, minimum: Minimum) -> List<Size> {
   }
 
   var voices = List.filled(piece.notes.size, Size(0))
-  proof silence_is_supplied(piece, choir, voices)
   proof silence_is_spared(piece, choir, voices, minimum)
   share_out(edit voices, piece, choir, minimum, is_optional: false)
   voices

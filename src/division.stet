@@ -203,8 +203,6 @@ fn fill_with_help(choir: Choir, notes: [Note], chord: [Size], seats: [Size]) -> 
   }
 
   while seating.missing.any(count => count > 0) {
-    invariant is_seating(seating, choir, notes, chord, seats) and stays_in(seating.division, chord)
-
     recruits = find_recruits(seating.division, chord, able)
     var open = first_open(seating.missing, recruits)
     if open is none {
@@ -213,12 +211,6 @@ fn fill_with_help(choir: Choir, notes: [Note], chord: [Size], seats: [Size]) -> 
     }
 
     while open is some(at) {
-      invariant is_seating(seating, choir, notes, chord, seats)
-        and stays_in(seating.division, chord)
-      invariant if open is some(position) {
-        position < chord.size and seating.missing[position] > 0
-      }
-
       singer = recruits[at] else panic("a recruit only leaves a note that has a recruit")
       open = seating.move_to(singer, at, chord)
     }

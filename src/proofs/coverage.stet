@@ -40,18 +40,6 @@ spec fn supplies_entries(piece: Score, choir: Choir, voices: [Size], index: Size
   }
 }
 
-// The counts start at 0, which takes no singers.
-proof fn silence_is_supplied(piece: Score, choir: Choir, voices: [Size]) {
-  require voices.size == piece.notes.size and every count in voices { count == 0 }
-  claim can_supply(piece, choir, voices)
-
-  rest: Size? = none
-  nobody = choir.singers.map(_ => rest)
-  prove every tick: Size { can_supply_at(piece, choir, voices, tick) } by {
-    prove supplies(nobody, piece, choir, voices, tick)
-  }
-}
-
 proof fn only_its_span_matters(
   piece: Score,
   choir: Choir,

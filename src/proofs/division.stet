@@ -138,7 +138,6 @@ proof fn exchange(
     if voices_on(placed, chord[chosen]) < voices_on(whole, chord[chosen]) {
       later = later_singer(whole, next, chord[chosen])
       prove next < later < whole.size and whole[later] == choice
-      prove can_sing(choir.singers[later], notes[note])
       swapped = moved.with_item_at(later, whole[next])
       prove completes(swapped, placed + [choice], choir.singers, notes)
     } else {

@@ -83,31 +83,8 @@ proof fn closed_is_fullest(
       }
     }
 
-    fewer_are_stuck(other, seating.division, chord, recruits, other.size)
     lacks_compare(seating.division, other, notes, chord, seats, recruits, chord.size)
   }
-}
-
-// This is about the first `count` singers.
-proof fn fewer_are_stuck(
-  other: [Size?],
-  division: [Size?],
-  chord: [Size],
-  recruits: [Size?],
-  count: Size,
-) {
-  require count <= other.size == division.size
-  require every singer in 0..other.size {
-    if is_stuck(other[singer], chord, recruits, chord.size) {
-      is_stuck(division[singer], chord, recruits, chord.size)
-    }
-  }
-
-  claim stuck_voices(other[..count], chord, recruits, chord.size)
-    <= stuck_voices(division[..count], chord, recruits, chord.size)
-  decreases count
-
-  if count > 0 { fewer_are_stuck(other, division, chord, recruits, count - 1) }
 }
 
 // This is about the chord's first `count` notes.
@@ -135,6 +112,8 @@ proof fn lacks_compare(
 
   if count == 0 { return }
   lacks_compare(division, other, notes, chord, seats, recruits, count - 1)
+
+  // In both divisions, the last note adds its voices if it has no recruit.
   one_more_note(division, notes, chord, recruits, count - 1)
   one_more_note(other, notes, chord, recruits, count - 1)
 }
