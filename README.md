@@ -31,8 +31,8 @@ A note is covered if it has enough voices at every moment that it sounds. If the
 way to keep the same singers on a required note throughout, the report adds a caution, which doesn't
 fail the piece.
 
-An optional note gets only singers whom the required notes can't use at that moment to come nearer
-the minimum, even if those notes are short anyway.
+An optional note gets only singers whom the required notes of any section can't use at that moment
+to come nearer the minimum, even if those notes are short anyway.
 
 ## The roster
 
@@ -44,12 +44,44 @@ Ann,Soprano,C4,B5,yes
 Ian,Tenor,Bb2,F4,no
 ```
 
-C4 is middle C. Give a range as it sounds; both ends are included. Each name may appear only once,
-and a singer counts only toward the parts of her own section.
+C4 is middle C. Give a range as it sounds; both ends are included. Each name may appear only once.
+A singer counts only toward the parts of her own section, and of those that she helps.
 
 Ditto marks aren't read, so write each value out. In any column, a `"` that opens a cell is refused
 if the separator or the line's end comes next, apart from spaces. So a quoted cell can't begin with
 either of those.
+
+## Helping other sections
+
+The roster may have one more column, `helps`. A cell is blank, or names the other sections that
+she'll sing with, joined by `+`. So a section with `+` in its name can't be helped.
+
+```csv
+name,section,lowest,highest,available,helps
+Ann,Soprano 1,C4,B5,yes,Soprano
+Fay,Alto,F3,D5,yes,Tenor + Soprano
+Hal,Tenor,C3,G4,yes,
+```
+
+She may help even while her own section sings, and someone else may fill in for her there. But her
+own section comes first:
+
+1. Required notes get the counts that they'd have with no help.
+2. Help raises the short ones, and lowers no count, not even a short note's to cover another.
+3. Optional notes are counted last, and may have helpers too.
+
+The heading says how many can help each section, and points out a name under `helps` that has no
+notes or singers. Each required note whose count rose in step 2 is listed, even if it's still short:
+
+```text
+Required notes that need help:
+  Measure 1  beat 2  T  G4 (written G5)  1 alone, 2 with help
+
+PASS: every required note has enough voices, 1 of them with help.
+```
+
+`--assign` shows a helper with her own section, as in `Fay (Alto)`. It never names one while a singer
+of the note's own section could take it and is free, or in a passage that it can fill without help.
 
 ## The score
 
@@ -107,28 +139,32 @@ No two singers in an accepted roster have matching names.
 
 Only tested: that a valid file is accepted and a faulty one refused, including one where a slip
 would turn music into a comment or the title; that each row of the roster becomes the right singer,
-with the right range; and which names of singers or sections match.
+with the right range and the sections that she helps; and which names of singers or sections match.
 
 ### Counting voices
 
 Proved, for every score and choir:
 
-- A singer can count toward a note exactly when she's available, in its section, and its pitch after
-  the clef's transposition is in her range.
-- A piece passes exactly when, at every moment, some division of the singers gives each required
-  note the minimum. Optional notes have no say in that.
+- A singer can count toward a note exactly when she's available, she's in its section or helps it,
+  and its pitch after the clef's transposition is in her range.
+- A piece passes exactly when, at every moment, some division of the whole choir, helpers included,
+  gives each required note the minimum. Optional notes have no say in that.
+- Help never lowers a required note's count. Its count "alone" is the one that it gets from the same
+  singers if nobody helps.
 - At every moment, the notes can all have the voices that are counted for them, with no singer on
   two notes.
 - At every moment, the optional notes can have their counts while the required notes have as many
   voices between them as any division would give them, up to the minimum on each.
 - The notes that are picked for the report are exactly those whose count is below the minimum, once
-  each and in order.
+  each and in order. Those that need help are exactly the required notes whose count is above their
+  count alone.
 - A short required note's count could only rise at the expense of another required note, so
   dropping every optional note wouldn't help it.
 - A required note is short only if too few singers can count toward it, or if covering it would take
-  a voice from a covered required note that starts earlier, or starts with it and is written first.
-  The same goes among optional notes, which are also short if covering them would take a singer whom
-  the required notes could use at some moment.
+  a voice from a covered required note that starts earlier, or starts with it and is written first,
+  or would bring another required note below its count alone. The counts alone follow the same rule
+  without that last exception. The same goes among optional notes, which are also short if covering
+  them would take a singer whom the required notes could use at some moment.
 
 Only tested: how the leftover singers are shared among short notes.
 
@@ -137,24 +173,29 @@ Only tested: how the leftover singers are shared among short notes.
 Proved, for every run that exits with a verdict:
 
 - The files and the minimum that are checked are those on the command line.
-- The printed report has a table of the short required notes and one of the short optional notes,
-  wherever there are any. Each note has one row, under its own measure, with its part and the pitch
-  that sounds. This proof stops at the table's cells, and a library lines them up.
-- The last line says PASS and the exit code is 0 if the piece passes. Otherwise the last line says
-  FAIL with the number of short required notes, and the exit code is 1.
+- The printed report has a table of the short required notes, one of the short optional notes and
+  one of the notes that need help, wherever there are any. Each note has one row, under its own
+  measure, with its part and the pitch that sounds. This proof stops at the table's cells, and a
+  library lines them up.
+- The last line says PASS and the exit code is 0 if the piece passes, with the number of notes that
+  need help if there are any. Otherwise the last line says FAIL with the number of short required
+  notes, and the exit code is 1.
 
 It's also proved that the exit code is 2 if a file can't be read or is refused.
 
-Only tested: the rest of the report's text, including the beats, the counts and reasons in each row
-and the number of measures in the last line; and the cautions and suggested singers. Those last two
-come from a limited search, so a section with few singers to spare can get a needless caution.
+Only tested: the rest of the report's text, including the heading, the beats, the counts and reasons
+in each row and the number of measures in the last line; and the cautions and suggested singers.
+Those last two come from a limited search, so a section with few singers to spare can get a needless
+caution.
 
 ### How it's tested
 
 Besides fixed examples, the tests draw pieces and choirs at random, with several sections, clefs and
-measures, ties, and unavailable singers. They write those out as files, run the command on them, and
-compare its tables, last line and exit code with a separate, plain checker. They also check that the
-suggestions can be sung, and put nobody on an optional note whom the required notes could use.
+measures, ties, helpers and unavailable singers. They write those out as files, run the command on
+them, and compare its tables, last line and exit code with a separate, plain checker. They also
+check that the suggestions can be sung, with nobody on two notes at once in any sections, that they
+put nobody on an optional note whom the required notes could use, and that no helper has a free
+singer's place.
 
 The proofs don't rule out a crash. Indexes and sums that aren't proved safe are checked as the
 program runs, and a failed check exits with 101 and no verdict.
