@@ -80,8 +80,9 @@ Required notes that need help:
 PASS: every required note has enough voices, 1 of them with help.
 ```
 
-`--assign` shows a helper with her own section, as in `Fay (Alto)`. It never names one while a singer
-of the note's own section could take it and is free, or in a passage that it can fill without help.
+`--assign` shows a helper with her own section, as in `Fay (Alto)`. It never names one while a
+singer of the note's own section could take it and is free, or in a passage that it can fill without
+help.
 
 ## The score
 
