@@ -1,23 +1,24 @@
 # Notes
 
 ## Open questions
-- `--assign` never names a helper while a singer of the note's own section "could take it and is
-  free". What if the note is optional, and that singer is idle but rule 5 keeps her back for a short
-  required note? We read that she couldn't take it, so the helper is named. The other way would be
-  to leave the note open.
+- What if the same name is available in two rosters? Every available guest should count, but if it's
+  one person, she'd count toward two notes at once, against rule 3. Dropping a row could lose a real
+  singer, against rule 4. So we exit with 2, as for a repeat in one roster. The other way would be
+  to take them for one person, which needs a rule for whose row is believed.
 
 ## Rules that must always hold
 1. A singer's range is compared with the pitch that sounds, not the one that's written.
 2. A singer counts toward a note only if she's available and comfortable on it, and is in its
    section or helps it.
 3. No singer counts toward two notes at the same moment, or is suggested for both, whatever their
-   sections.
-4. If any division of my singers, helpers included, covers all the required notes, the piece passes,
-   and otherwise it fails.
+   sections, and however many rosters list her.
+4. If any division of my singers, helpers and guests included, covers all the required notes, the
+   piece passes, and otherwise it fails.
 5. An optional note never fails a piece. At no moment does it have a singer whom the required notes
    of any section could use to come nearer the minimum, in the counts or in the suggestions.
 6. Every required note that lacks the minimum is listed, under its measure.
 7. Help never lowers a required note's count.
+8. A piece that passes with my own singers never gets a FAIL because I've added guests.
 
 ## Other rules
 - Singers may trade places during a held note, even across sections, so a note is covered if it has
@@ -67,6 +68,11 @@
 - Lines end with LF or CR LF in both files. Any other line break in the middle of a score's line is
   refused, and so is a bare CR in the roster, unless it's in a quoted cell.
 - A score with no notes, or a roster with no singers, is refused.
+- A name that's available in two rosters is refused under the later file's name, after that file's
+  own faults and before the next file's. That goes for a file that's given twice, too. Rosters may
+  share a name that's available in at most one of them, and the report then shows each row as a
+  singer of her own.
+- Control characters in a guest roster's name are replaced in the heading, as they are in a title.
 - Suggestions name no more singers than the minimum. In a passage of overlapping notes, they go to
   covered required notes, then short ones, then optional ones. If one of those groups can't be
   filled with singers who stay on their notes, the later ones are left open. So are the optional
@@ -77,3 +83,5 @@
   for its whole length. They name none where the overlapping notes, of all the sections that share
   singers, can be filled without help. A helper may be named to avoid a trade, even on a note whose
   count needs no help.
+- A singer who's kept back for a required note can't take an optional one, so a helper may be named
+  for it.
