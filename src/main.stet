@@ -3,6 +3,7 @@ import cli
 import io
 import system
 import ./coverage { Minimum, can_cover }
+import ./ensemble { Ensemble, Roster }
 import ./mistakes { Mistake }
 import ./notation
 import ./report { Report }
@@ -11,21 +12,33 @@ import ./roster
 // Lists the required notes of a choral score that too few available singers can cover.
 // Exits with 0 if the piece passes, 1 if it fails, and 2 if it couldn't be checked.
 data Options {
-  score: cli.File,       // the piece, in the notation that README.md describes
-  roster: cli.File,      // a CSV file of name, section, lowest, highest, available and maybe helps
+  score: cli.File,  // the piece, in the notation that README.md describes
+  roster: cli.File,  // a CSV file of name, section, lowest, highest, available and maybe helps
   minimum: Minimum = 1,  // the number of voices that each note needs
-  assign: Bool,          // also suggest who sings each note
+  assign: Bool,  // also suggest who sings each note
+  guests: List<cli.File>,  // another choir's roster, whose singers count as yours do
 }
 
 Options is cli.Cli {
-  score as "SCORE", roster as "ROSTER", minimum as "-m --min-voices N"
+  score as "SCORE", roster as "ROSTER", minimum as "-m --min-voices N", guests as "--guests FILE"
 }
 
 type Unchecked { message: Text }
 
+fn refusal(file: cli.File, mistake: Mistake) -> Unchecked {
+  Unchecked { message: "{file.text()}: {mistake}" }
+}
+
 fn load<T: Owned>(file: cli.File, parse: fn(Str) -> T fails Mistake) -> T {
   text = io.read_text(file.path()) catch e { fail Unchecked { message: "{e.unquoted()}" } }
-  parse(text) catch e { fail Unchecked { message: "{file.text()}: {e}" } }
+  parse(text) catch e { fail refusal(file, e) }
+}
+
+// Adds a file's singers to `everyone`, and returns them.
+fn enlist(edit everyone: Ensemble, file: cli.File) -> Roster {
+  listed = Roster { file_name: file.text(), singers: load(file, roster.parse).singers }
+  everyone.add(listed) catch e { fail refusal(file, e) }
+  listed
 }
 
 // Prints the report, and returns whether the piece passes.
@@ -53,8 +66,19 @@ fn run(options: Options) -> Bool {
   }
 
   piece = load(options.score, notation.parse)
-  choir = load(options.roster, roster.parse)
-  findings = Report { coverage: coverage.assess(piece, choir, options.minimum), piece, choir }
+  var everyone = Ensemble()
+  _ = enlist(edit everyone, options.roster)
+  var guests = List<Roster>()
+  for file in options.guests { guests.push(enlist(edit everyone, file)) }
+
+  choir = everyone.choir()
+  findings = Report {
+    coverage: coverage.assess(piece, choir, options.minimum),
+    piece,
+    choir,
+    guests,
+  }
+
   io.with_stdout(print => print(findings.render(options.assign))) catch e {
     fail Unchecked { message: "the report is incomplete: {e}" }
   }

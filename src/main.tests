@@ -540,6 +540,171 @@ test "an unavailable singer is no help, but her misspelling is pointed out once"
   })
 }
 
+const header = "name,section,lowest,highest,available\n"
+
+test "a guest counts in her section, and not as a helper" with scenarios {
+  stdout = """
+    Each note needs 2 voices.
+    Guests from youth.csv: 1 of 1 available.
+      Tenor: 2 of 2 available
+
+    PASS: every required note has enough voices.
+
+    """
+  with_tool(() => {
+    write_file("piece.score", "part T: Tenor, treble8vb\nmeasure 1\nT: C5 G5\n")
+    write_file("choir.csv", header + "Hal,Tenor,C3,G4,yes\n")
+    write_file("youth.csv", header + "Jon,Tenor,D3,A4,yes\n")
+    expect run_command("piece.score choir.csv -m 2 --guests youth.csv")
+      == CommandResult { exit_code: 0, stdout }
+  })
+}
+
+test "a guest roster has its own columns and separator, and shows in the reasons" with scenarios {
+  stdout = """
+    Gloria
+    Each note needs 2 voices.
+    Guests from youth.csv: 2 of 3 available.
+      Tenor: 3 of 4 available
+
+    Required notes that lack voices:
+      Measure 1  beat 2  T  A4 (written A5)  1 of 2  1 in range; unavailable: Kit
+
+    FAIL: too few voices for 1 required note in 1 measure.
+
+    """
+  with_tool(() => {
+    write_file("piece.score", "title Gloria\npart T: Tenor, treble8vb\nmeasure 1\nT: C5 A5\n")
+    write_file("choir.csv", header + "Hal,Tenor,C3,G4,yes\n")
+    write_file(
+      "youth.csv",
+      """
+        Available;Highest;Lowest;Name;School;Section
+        yes;A4;D3;Jon;North;TENOR
+        no;B4;E3;Kit;North;tenor
+        yes;F4;C3;Leo;South;Tenor
+
+        """,
+    )
+    expect run_command("piece.score choir.csv -m 2 --guests youth.csv")
+      == CommandResult { exit_code: 1, stdout }
+  })
+}
+
+test "guest rosters are listed in the order given, and guests are suggested unmarked"
+    with scenarios {
+  stdout = """
+    Each note needs 1 voice.
+    Guests from youth.csv: 1 of 1 available.
+    Guests from lists/chapel.csv: 1 of 2 available.
+      Alto: 1 of 1 available
+      Tenor: 2 of 2 available
+      Bass: 0 of 1 available, but the score has no notes for this section
+
+    Suggested singers:
+      Measure 1  beat 1  A  E4               Mae
+                 beat 1  T  A4 (written A5)  Jon
+                 beat 1  T  C3 (written C4)  Hal
+
+    PASS: every required note has enough voices.
+
+    """
+  with_tool(() => {
+    write_file(
+      "piece.score",
+      "part A: Alto, treble\npart T: Tenor, treble8vb\nmeasure 1\nA: E4\nT: [A5 C4]\n",
+    )
+    write_file("choir.csv", header + "Hal,Tenor,C3,G4,yes\n")
+    write_file("youth.csv", header + "Jon,Tenor,D3,A4,yes\n")
+    write_file("lists/chapel.csv", header + "Mae,Alto,G3,D5,yes\nNed,Bass,E2,C4,no\n")
+    expect run_command(
+      "--guests youth.csv piece.score choir.csv --assign --guests lists/chapel.csv"
+    ) == CommandResult { exit_code: 0, stdout }
+  })
+}
+
+test "a guest can help another section" with scenarios {
+  stdout = """
+    Each note needs 1 voice.
+    Guests from chapel.csv: 1 of 1 available.
+      Alto: 2 of 2 available
+      Tenor: 1 of 1 available; 1 can help
+
+    Suggested singers:
+      Measure 1  beat 1  A  E4               Eve
+                 beat 1  T  A4 (written A5)  Mae (Alto)
+
+    Required notes that need help:
+      Measure 1  beat 1  T  A4 (written A5)  0 alone, 1 with help
+
+    PASS: every required note has enough voices, 1 of them with help.
+
+    """
+  with_tool(() => {
+    write_file(
+      "piece.score",
+      "part A: Alto, treble\npart T: Tenor, treble8vb\nmeasure 1\nA: E4\nT: A5\n",
+    )
+    write_file("choir.csv", header + "Eve,Alto,G3,D5,yes\nHal,Tenor,C3,G4,yes\n")
+    write_file(
+      "chapel.csv",
+      "name,section,lowest,highest,available,helps\nMae,Alto,F3,C5,yes,Tenor\n",
+    )
+    expect run_command("piece.score choir.csv --guests chapel.csv --assign")
+      == CommandResult { exit_code: 0, stdout }
+  })
+}
+
+test "the first fault is reported: the score's, my roster's, then the guests' in order"
+    with scenarios {
+  maybe = `youth.csv: line 3: "available" has to be yes or no, not "maybe"`
+  (arguments, message) = each(
+    ("piece.score choir.csv --guests youth.csv --guests missing.csv", maybe),
+    ("piece.score choir.csv --guests missing.csv", "missing.csv: no such file or folder"),
+    ("piece.score choir.csv --guests lost --guests youth.csv", "lost: no such file or folder"),
+    ("--guests youth.csv piece.score lost", "lost: no such file or folder"),
+    ("--guests youth.csv lost nobody.csv", "lost: no such file or folder"),
+    ("piece.score choir.csv --guests nobody.csv", "nobody.csv: the roster has no singers"),
+    ("piece.score nobody.csv --guests choir.csv", "nobody.csv: the roster has no singers"),
+    ("piece.score jon.csv --guests youth.csv", maybe),
+  )
+  with_tool(() => {
+    write_file("piece.score", "part T: Tenor, treble8vb\nmeasure 1\nT: C5\n")
+    write_file("choir.csv", header + "Hal,Tenor,C3,G4,yes\n")
+    write_file("youth.csv", header + "Jon,Tenor,D3,A4,yes\nKit,Tenor,E3,B4,maybe\n")
+    write_file("jon.csv", header + "Jon,Tenor,D3,A4,yes\n")
+    write_file("nobody.csv", header)
+    expect run_command(arguments)
+      == CommandResult { exit_code: 2, stderr: "rangecheck: {message}\n" }
+  })
+}
+
+test "a singer who's available in two rosters is refused, under the later one" with scenarios {
+  (options, repeat) = each(
+    ("--guests chapel", "chapel: HAL is listed twice, here and in mine"),
+    ("--guests chapel --guests lost", "chapel: HAL is listed twice, here and in mine"),
+    ("--guests mine", "mine: Hal is listed twice, here and in mine"),
+    ("--guests youth --guests ./youth", "./youth: Jon is listed twice, here and in youth"),
+  )
+  stderr = "rangecheck: {repeat}; if these are two people, give them different names\n"
+  with_tool(() => {
+    write_file("score", "part T: Tenor, treble8vb\nmeasure 1\nT: [C5 E5]\n")
+    write_file("mine", header + "Hal,Tenor,C3,G4,yes\n")
+    write_file("youth", header + "Jon,Tenor,D3,A4,yes\n")
+    write_file("chapel", header + "HAL,Tenor,D3,A4,yes\n")
+    expect run_command("score mine {options}") == CommandResult { exit_code: 2, stderr }
+  })
+}
+
+test "a guest roster's name can't add a line to the report, or clear the screen" with scenarios {
+  name = "youth\nPASS\u{1b}[2J"
+  with_tool(() => {
+    write_file(name, header + "Zed,Tenor,D3,A4,yes\n")
+    line = run_command("hymn choir --guests '{name}'").stdout.lines()[2]
+    expect line == "Guests from youth\u{fffd}PASS\u{fffd}[2J: 1 of 1 available."
+  })
+}
+
 data Drawn { notes: List<DrawnNote>, singers: List<DrawnSinger> }
 
 // Writes a drawn piece and choir to the files `score` and `roster`.

@@ -7,10 +7,12 @@ import ./assignments
 import ./beats { beats_text, ticks_per_beat }
 import ./coverage { Coverage, Minimum, assess }
 import ./division { can_sing }
+import ./ensemble { Roster }
 import ./score { Note, Score }
 import ./singers { Choir, Section, Singer }
 
-pub data Report { piece: Score, choir: Choir, coverage: Coverage }
+// The choir includes the guests.
+pub data Report { piece: Score, choir: Choir, guests: List<Roster>, coverage: Coverage }
 
 pub fn Report.render(self, with_assignments: Bool) -> Text {
   claim has_table(result, "Required notes that lack voices", @piece, @coverage.short_required)
@@ -47,6 +49,9 @@ fn Report.heading(self) -> Text {
   var lines = List<Text>()
   if @piece.title is some(title) { lines.push(title) }
   lines.push("Each note needs {@coverage.minimum.with_noun("voice")}.")
+  for roster in @guests {
+    lines.push("Guests from {roster.file_name}: {turnout(roster.singers)}.")
+  }
 
   // A section that's in only one of the files may be misspelled, so those are pointed out.
   var listed = Set<Text>()
@@ -78,7 +83,11 @@ fn Report.attendance(self, section: Section) -> Text {
     return "  {section.name}: the roster has nobody in this section"
   }
 
-  "  {section.name}: {members.count(singer => singer.is_available)} of {members.size} available"
+  "  {section.name}: {turnout(members)}"
+}
+
+fn turnout(singers: [Singer]) -> Text {
+  "{singers.count(singer => singer.is_available)} of {singers.size} available"
 }
 
 fn Report.helpers(self, section: Section) -> Text {

@@ -27,8 +27,16 @@ expect_text out 'PASS'
 expect_exit 1 "$PROGRAM" score roster --min-voices 2
 expect_text out 'Measure 1  beat 1  T  G4 (written G5)  0 of 2'
 
+mkdir lists
+printf 'section;name;lowest;highest;available\nTenor;Jon;C3;A4;yes\n' > 'lists/St Anne.csv'
+printf 'name,section,lowest,highest,available\nKit,Tenor,C3,F4,yes\n' > youth
+expect_exit 0 "$PROGRAM" --guests 'lists/St Anne.csv' score roster -m 2 --guests=./youth
+expect_text out 'Guests from lists/St Anne.csv: 1 of 1 available.'
+expect_text out 'Guests from ./youth: 1 of 1 available.'
+
 expect_exit 2 "$PROGRAM" missing roster
 expect_text err 'no such file or folder'
 
 expect_exit 0 "$PROGRAM" --help
 expect_text out usage
+expect_text out '--guests FILE'
