@@ -238,7 +238,7 @@ fn draw_helps(edit rng: Rng) -> List<Text> {
   List.filled_by(pick(edit rng, [0, 0, 1, 1, 2, 3]), _ => pick(edit rng, sections + ["tenr"]))
 }
 
-pub fn draw_roster(edit rng: Rng, with_helps: Bool) -> DrawnRoster {
+pub fn draw_roster(edit rng: Rng, with_helps: Bool, first_name: Str = "Zoë") -> DrawnRoster {
   separator = pick(edit rng, [",", ";", "\t", "|"])
   others = rng.below(4)
   var needed: List<Text> = ["name", "section", "lowest", "highest", "available"]
@@ -253,7 +253,7 @@ pub fn draw_roster(edit rng: Rng, with_helps: Bool) -> DrawnRoster {
   for number in 0..=rng.below(most) {
     lowest = pick(edit rng, [40, 58, 58, 59, 60, 62])
     var singer = DrawnSinger {
-      name: "Zoë {number}",
+      name: "{first_name} {number}",
       section: pick(edit rng, sections),
       lowest,
       highest: max(lowest, pick(edit rng, [59, 61, 62, 63, 63, 84])),

@@ -985,3 +985,52 @@ test "the suggestions for a drawn piece can be sung, and a gap in a covered note
     }
   })
 }
+
+// A drawn choir's rows, as the director would retype them into her own roster.
+fn retyped_rows(singers: [DrawnSinger]) -> Text {
+  singers
+    .map(singer => {
+      range = "{plain_pitch(singer.lowest)},{plain_pitch(singer.highest)}"
+      "{singer.name},{singer.section},{range},{singer.is_available},{singer.helps.join("+")}\n"
+    })
+    .join("")
+}
+
+fn plain_pitch(height: Int) -> Text {
+  keys = "C C# D D# E F F# G G# A A# B".words().list()
+  "{keys[height % 12]}{height / 12 - 1}"
+}
+
+test "drawn guests count as if their rows were retyped, and never spoil a pass" (
+  seed: u64,
+  minimum: SmallMinimum,
+) with scenarios {
+  with_tool(() => {
+    var rng = random.new(seed)
+    var input = write_drawn(edit rng, with_helps: seed % 2 == 0)
+    var command = "score roster -m {minimum} --assign", guest_lines = ""
+    var passed = run_command(command).exit_code == 0
+    for file in ["youth", "chapel"] {
+      with_helps = rng.below(2) == 0
+      guests = draw_roster(edit rng, with_helps, first_name: file)
+      write_file(file, guests.text)
+      command += " --guests {file}"
+      input.singers += guests.singers
+      available = guests.singers.count(singer => singer.is_available)
+      guest_lines += "Guests from {file}: {available} of {guests.singers.size} available.\n"
+
+      ran = run_command(command)
+      input.expect_report(ran, minimum)
+      expect not passed or ran.exit_code == 0
+      passed = ran.exit_code == 0
+
+      write_file(
+        "all",
+        "name,section,lowest,highest,available,helps\n" + retyped_rows(input.singers),
+      )
+      retyped = run_command("score all -m {minimum} --assign").stdout
+      needs = "Each note needs {minimum.with_noun("voice")}.\n"
+      expect plain_text(ran.stdout) == plain_text(retyped.replace(needs, needs + guest_lines))
+    }
+  })
+}

@@ -39,3 +39,13 @@ code=0
 "$PROGRAM" score roster --min-voices 20 --assign > out || code=$?
 [ "$code" = 1 ]
 tail -n 1 out | grep -q '^FAIL: .* in 2,000 measures'
+
+# The same singers give the same report when 150 of them are guests, from three rosters.
+awk 'NR == 1 { for (n = 0; n < 4; n++) print > ("roster" n); next }
+  { print > ("roster" int((NR - 2) / 50)) }' roster
+code=0
+"$PROGRAM" score roster0 --guests roster1 --guests roster2 --guests roster3 \
+  --min-voices 20 --assign > with_guests || code=$?
+[ "$code" = 1 ]
+[ "$(grep -c '^Guests from roster[123]: 50 of 50 available\.$' with_guests)" = 3 ]
+grep -v '^Guests from ' with_guests | cmp - out
