@@ -1,11 +1,11 @@
 // Works out how many voices each note of a piece can have.
-part proofs/coverage, proofs/sparing
+part proofs/coverage, proofs/guests, proofs/sparing
 
 import ./division {
   Division, divide, fill_most, is_chord_of, is_division, is_fullest, lack, shortfall, voices_on,
 }
 import ./score { Note, Score }
-import ./singers { Choir }
+import ./singers { Choir, Singer }
 
 pub type Minimum = Int where it >= 1
 

@@ -3,11 +3,12 @@ import cli
 import io
 import system
 import ./coverage { Minimum, can_cover }
-import ./ensemble { Ensemble, Roster }
+import ./ensemble { Ensemble, Roster, is_nobody_available_twice }
 import ./mistakes { Mistake }
 import ./notation
 import ./report { Report }
 import ./roster
+import ./singers { Singer }
 
 // Lists the required notes of a choral score that too few available singers can cover.
 // Exits with 0 if the piece passes, 1 if it fails, and 2 if it couldn't be checked.
@@ -34,6 +35,11 @@ fn load<T: Owned>(file: cli.File, parse: fn(Str) -> T fails Mistake) -> T {
   parse(text) catch e { fail refusal(file, e) }
 }
 
+// The singers of all the rosters that have been read.
+spec fn singers_read() -> [Singer] {
+  roster.parse.calls.flat_map(call => if call.result is some(choir) { choir.singers } else { [] })
+}
+
 // Adds a file's singers to `everyone`, and returns them.
 fn enlist(edit everyone: Ensemble, file: cli.File) -> Roster {
   listed = Roster { file_name: file.text(), singers: load(file, roster.parse).singers }
@@ -43,7 +49,7 @@ fn enlist(edit everyone: Ensemble, file: cli.File) -> Roster {
 
 // Prints the report, and returns whether the piece passes.
 fn run(options: Options) -> Bool {
-  // The two files that were named are the ones that are checked, with the minimum that was set.
+  // The files that were named are the ones that are checked, with the minimum that was set.
   claim before notation.parse(text) {
     last io.read_text(path, _) returned contents
       and path == options.score.path()
@@ -52,14 +58,30 @@ fn run(options: Options) -> Bool {
 
   claim before roster.parse(text) {
     last io.read_text(path, _) returned contents
-      and path == options.roster.path()
+      and ([options.roster] + options.guests).get(roster.parse.calls.size) is some(file)
+      and path == file.path()
       and text == contents
+  }
+
+  // The choir is everyone in those rosters, and nobody counts twice.
+  claim before coverage.assess(_, choir, _) {
+    roster.parse.calls.size == 1 + options.guests.size
+      and is_permutation(choir.singers, singers_read())
+      and is_nobody_available_twice(choir.singers)
+  }
+
+  // Guests never spoil a piece that the director's own singers can manage.
+  claim if succeeds {
+    last notation.parse returned piece
+      and roster.parse.calls.first() is some(first)
+      and first.result is some(own)
+      and (result or not can_cover(piece, own, options.minimum))
   }
 
   // The verdict is exact, and is printed after the tables of short notes.
   claim if succeeds {
     last notation.parse returned piece
-      and last roster.parse returned choir
+      and last coverage.assess(_, choir, _) returned _
       and result == can_cover(piece, choir, options.minimum)
       and io.printed() is some(output)
       and report.is_report(output, piece, choir, options.minimum)
@@ -68,10 +90,16 @@ fn run(options: Options) -> Bool {
   piece = load(options.score, notation.parse)
   var everyone = Ensemble()
   _ = enlist(edit everyone, options.roster)
+  spec own = everyone.singers
   var guests = List<Roster>()
-  for file in options.guests { guests.push(enlist(edit everyone, file)) }
+  for file in options.guests {
+    invariant everyone.singers == singers_read()
+
+    guests.push(enlist(edit everyone, file))
+  }
 
   choir = everyone.choir()
+  proof coverage.guests_spoil_nothing(piece, own, choir, options.minimum)
   findings = Report {
     coverage: coverage.assess(piece, choir, options.minimum),
     piece,
