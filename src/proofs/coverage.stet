@@ -132,12 +132,4 @@ proof fn limit_is_outranked(
 proof fn help_keeps_supply(piece: Score, unhelped: Choir, choir: Choir, voices: [Size]) {
   require unhelped.is_unhelped(choir) and can_supply(piece, unhelped, voices)
   claim can_supply(piece, choir, voices)
-
-  prove every tick: Size { can_supply_at(piece, choir, voices, tick) } by {
-    prove every division: Division {
-      if supplies(division, piece, unhelped, voices, tick) {
-        supplies(division, piece, choir, voices, tick)
-      }
-    }
-  }
 }

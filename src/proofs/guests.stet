@@ -24,6 +24,8 @@ proof fn more_singers_spoil_nothing(piece: Score, own: Choir, whole: Choir, mini
       if covers(division, piece, own, minimum, tick) { can_cover_at(piece, whole, minimum, tick) }
     } by {
       widening_keeps_voices(division, own.singers, whole.singers, piece.notes)
+
+      // The same division will do, with the guests resting.
       prove covers(widened(division, own.singers, whole.singers), piece, whole, minimum, tick)
     }
   }

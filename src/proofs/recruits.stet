@@ -115,7 +115,7 @@ proof fn lacks_compare(
 
   // In both divisions, the last note adds its voices if it has no recruit.
   one_more_note(division, notes, chord, recruits, count - 1)
-  one_more_note(other, notes, chord, recruits, count - 1)
+  one_more_note(other, notes, chord, recruits, count - 1)  // likewise
 }
 
 proof fn one_more_note(
