@@ -24,8 +24,9 @@ Optional notes that lack voices:
 FAIL: too few voices for 2 required notes in 1 measure.
 ```
 
-`--min-voices` is 1 unless you set it, and `--assign` also suggests who sings each note. The exit
-code is 0 if the piece passes, 1 if it fails, and 2 if it couldn't be checked.
+`--min-voices` is 1 unless you set it, `--assign` also suggests who sings each note, and
+`--guests FILE` adds another choir's singers. The exit code is 0 if the piece passes, 1 if it fails,
+and 2 if it couldn't be checked.
 
 A note is covered if it has enough voices at every moment that it sounds. If the checker finds no
 way to keep the same singers on a required note throughout, the report adds a caution, which doesn't
@@ -84,6 +85,27 @@ PASS: every required note has enough voices, 1 of them with help.
 singer of the note's own section could take it and is free, or in a passage that it can fill without
 help.
 
+## Guests from other choirs
+
+    tmp/rangecheck piece.score choir.csv --guests youth.csv --guests chapel.csv
+
+Each `--guests` names a roster of the usual form, with its own header, order of columns and
+separator, with or without `helps`. An available guest counts just as one of your singers does, in
+her section and in those that she helps, and has no special mark in the report. The heading has a
+line for each guest roster, in the order given:
+
+```text
+Each note needs 2 voices.
+Guests from youth.csv: 2 of 3 available.
+Guests from chapel.csv: 1 of 2 available.
+```
+
+A name may be available in only one of the rosters, so that nobody counts twice. If it's one person,
+mark her available in just one file. If they're two people, give them different names.
+
+A roster that breaks that rule, can't be read or has any other fault exits with 2, and no report.
+Only the first fault is shown: the score's, then your roster's, then the guests' in the order given.
+
 ## The score
 
 ```text
@@ -136,11 +158,14 @@ Proved, for every score that's accepted:
 - A length is never rounded.
 
 It's also proved that a pitch is read as it's spelled, and has the height that it has on a keyboard.
-No two singers in an accepted roster have matching names.
+No two singers in an accepted roster have matching names. The choir that's checked has exactly the
+singers of your roster and the guests' rosters. Rosters that are accepted on their own are refused
+together exactly when two available singers have matching names.
 
 Only tested: that a valid file is accepted and a faulty one refused, including one where a slip
 would turn music into a comment or the title; that each row of the roster becomes the right singer,
-with the right range and the sections that she helps; and which names of singers or sections match.
+with the right range and the sections that she helps; which names of singers or sections match; and
+the message for the first fault.
 
 ### Counting voices
 
@@ -150,6 +175,7 @@ Proved, for every score and choir:
   and its pitch after the clef's transposition is in her range.
 - A piece passes exactly when, at every moment, some division of the whole choir, helpers included,
   gives each required note the minimum. Optional notes have no say in that.
+- A piece that passes with your own singers never gets a FAIL with guests.
 - Help never lowers a required note's count. Its count "alone" is the one that it gets from the same
   singers if nobody helps.
 - At every moment, the notes can all have the voices that are counted for them, with no singer on
@@ -196,7 +222,8 @@ measures, ties, helpers and unavailable singers. They write those out as files, 
 them, and compare its tables, last line and exit code with a separate, plain checker. They also
 check that the suggestions can be sung, with nobody on two notes at once in any sections, that they
 put nobody on an optional note whom the required notes could use, and that no helper has a free
-singer's place.
+singer's place. Drawn guests have to give the same report as one roster with all the rows retyped,
+apart from their lines in the heading.
 
 The proofs don't rule out a crash. Indexes and sums that aren't proved safe are checked as the
 program runs, and a failed check exits with 101 and no verdict.
