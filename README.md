@@ -157,15 +157,20 @@ Proved, for every score that's accepted:
   notation for these proofs.
 - A length is never rounded.
 
-It's also proved that a pitch is read as it's spelled, and has the height that it has on a keyboard.
-No two singers in an accepted roster have matching names. The choir that's checked has exactly the
-singers of your roster and the guests' rosters. Rosters that are accepted on their own are refused
-together exactly when two available singers have matching names.
+Also proved:
 
-Only tested: that a valid file is accepted and a faulty one refused, including one where a slip
-would turn music into a comment or the title; that each row of the roster becomes the right singer,
-with the right range and the sections that she helps; which names of singers or sections match; and
-the message for the first fault.
+- A pitch is read as it's spelled, and has the height that it has on a keyboard.
+- The choir that's checked has exactly the singers of the rosters that were accepted.
+- No name appears twice in an accepted roster, or is available twice in the choir. But one person
+  whose name is spelled in two ways counts as two singers.
+
+Only tested:
+
+- Valid files are accepted, alone and together. Faulty ones are refused, including a score where a
+  slip would turn music into a comment or the title.
+- Each row of a roster becomes the right singer, with her range and the sections that she helps.
+- Which names of singers or sections match.
+- The message for the first fault.
 
 ### Counting voices
 
@@ -174,7 +179,8 @@ Proved, for every score and choir:
 - A singer can count toward a note exactly when she's available, she's in its section or helps it,
   and its pitch after the clef's transposition is in her range.
 - A piece passes exactly when, at every moment, some division of the whole choir, helpers included,
-  gives each required note the minimum. Optional notes have no say in that.
+  gives each required note the minimum. Optional notes have no say in that. The division may change
+  during a held note, so a pass doesn't prove that the same singers can hold it.
 - A piece that passes with your own singers never gets a FAIL with guests.
 - Help never lowers a required note's count. Its count "alone" is the one that it gets from the same
   singers if nobody helps.
@@ -187,11 +193,12 @@ Proved, for every score and choir:
   count alone.
 - A short required note's count could only rise at the expense of another required note, so
   dropping every optional note wouldn't help it.
-- A required note is short only if too few singers can count toward it, or if covering it would take
-  a voice from a covered required note that starts earlier, or starts with it and is written first,
-  or would bring another required note below its count alone. The counts alone follow the same rule
-  without that last exception. The same goes among optional notes, which are also short if covering
-  them would take a singer whom the required notes could use at some moment.
+- A note with enough singers in range is short only if covering it would do one of the following. An
+  earlier note is one that starts before it, or starts with it and is written first.
+  - For a required note, take a voice from an earlier required note that's covered, or bring another
+    below its count alone. For the counts alone, only the first reason applies.
+  - For an optional note, take a voice from an earlier optional note that's covered, or take a
+    singer whom the required notes could use at some moment.
 
 Only tested: how the leftover singers are shared among short notes.
 
@@ -208,12 +215,14 @@ Proved, for every run that exits with a verdict:
   need help if there are any. Otherwise the last line says FAIL with the number of short required
   notes, and the exit code is 1.
 
-It's also proved that the exit code is 2 if a file can't be read or is refused.
+A file that can't be read or is refused gives exit code 2. That's proved, except for a guest roster
+that's refused for a fault of its own. It's only tested that such a roster stops the run, and isn't
+just left out.
 
 Only tested: the rest of the report's text, including the heading, the beats, the counts and reasons
 in each row and the number of measures in the last line; and the cautions and suggested singers.
-Those last two come from a limited search, so a section with few singers to spare can get a needless
-caution.
+Those last two come from a limited search, so a section with few singers to spare can get needless
+cautions, or be given a helper whom it doesn't need. REVIEWS.md has an example of each.
 
 ### How it's tested
 
