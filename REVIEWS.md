@@ -94,3 +94,136 @@ I tried each of these. They're within the rules as written, but could hurt.
   and D4 to F#4, it names the C#4, though the trade is on the Eb4.
 - **Very long, tight pieces are slow.** 2,000 measures for 200 singers at `--min-voices 24` take
   about 2 s, but 20 to 35 s if the parts overlap, or a note is held, from start to end.
+
+## 2027-01-06, a second look (01b1903)
+
+Two more bugs, both small and rare, in what `--assign` leaves open. Neither changes a verdict or a
+count. Bugs 1 and 2 haven't been fixed, so these are numbered on from them.
+
+### What I tried
+- 60,000 small random pieces with helpers, against rules in NOTES.md that the first review doesn't
+  mention: each row's reasons, which notes are left open (bugs 3 and 4), no helper in a free
+  singer's place, and the same report with and without `--assign`. Only those two bugs showed.
+- Changing one thing. In those pieces, adding helpers or one singer never brought a caution to a
+  clean PASS. In 100,000 more, the optional notes never raised the number of cautions.
+- Eight parts in uneven rhythms, for 100 to 2,000 measures and 32 to 400 singers, some over a drone.
+- Guest files with a comma, `=`, a quote or bytes that aren't UTF-8 in their names. Rosters in
+  Latin-1 or UTF-16, with a second header, or with a line break or an escape code in a name. Extreme
+  pitches, lengths and minimums, and output to a full disk. I found no bug with any of those.
+
+### Bug 3: a note is left open while a singer of its section is free for all of it
+```text
+part S1: Soprano, treble
+part S2: Soprano, treble
+part S3: Soprano, treble
+measure 1
+S1: C#4? Eb4? r:3
+S2: D4:3 Eb4 C#4
+S3: r:2 C4:3
+```
+```csv
+name,section,lowest,highest,available
+Ann,Soprano,C4,Eb4,yes
+Bea,Soprano,C4,D4,yes
+Cat,Soprano,C4,Eb4,yes
+Dee,Soprano,C4,Eb4,yes
+Eve,Soprano,C4,Eb4,yes
+Fay,Soprano,C4,D4,yes
+```
+Run it with `--min-voices 3 --assign`.
+
+**Right answer:** Bea, Eve and Fay on S1's C#4. The suggestions give Eve nothing on beat 1, and they
+fill every required note. So none of the reasons in NOTES.md for leaving a note open applies.
+
+**It printed:** `beat 1  S1  C#4  Bea, Fay (1 left open)`.
+
+It happens to required notes too, which then get a caution:
+```text
+part S1: Soprano, treble
+part S2: Soprano, treble
+part A1: Alto, treble
+part A2: Alto, treble
+measure 1
+S1: Eb4:4
+S2: Eb4:2 C#4:2
+A1: D4:3 Eb4
+A2: C4:3 Eb4
+```
+```csv
+name,section,lowest,highest,available,helps
+Ann,Soprano,C#4,Eb4,yes,
+Bea,Soprano,C4,Eb4,yes,
+Cat,Soprano,C4,Eb4,yes,Alto
+Dee,Soprano,C4,Eb4,yes,
+Eve,Soprano,C4,Eb4,yes,
+Fay,Alto,C4,Eb4,yes,
+Gia,Alto,C4,Eb4,yes,
+Hal,Alto,C4,Eb4,yes,
+Ian,Alto,C4,D4,yes,Soprano
+Joe,Alto,C4,D4,yes,Soprano
+Kim,Alto,C4,Eb4,yes,
+Lea,Alto,C4,Eb4,yes,Soprano
+```
+Run it with `--min-voices 3 --assign`.
+
+**Right answer:** Fay, Joe and Lea on A2's C4, and no caution for it. Lea is an alto who has C4, and
+the suggestions give her nothing until it ends. NOTES.md allows a needless caution now and then, but
+here nobody else would have to move.
+
+**It printed:** `beat 1  A2  C4   Fay, Joe (1 left open)`, and a caution for that note.
+
+Three of the 60,000 pieces showed one form or the other.
+
+### Bug 4: an optional note gets a singer who could take an open required note
+```text
+part S1: Soprano, treble
+part S3: Soprano, treble
+part A2: Alto, treble
+part T2: Tenor, treble
+measure 1
+S1: r D4:2
+S3: r E4 C4
+A2: F4:3
+T2: D4? r:2
+```
+```csv
+name,section,lowest,highest,available,helps
+Ann,Soprano,C4,Eb4,yes,
+Bea,Soprano,C#4,F4,yes,Alto+Tenor
+Dee,Soprano,D4,F4,yes,Alto
+Eve,Soprano,C4,F4,yes,
+Fay,Alto,D4,F4,yes,
+```
+Run it with `--min-voices 2 --assign`.
+
+**Right answer:** if A2's required F4 is left open, so is T2's optional D4. They overlap, and Bea
+could sing either. NOTES.md says that a note is "left open if it overlaps an open note of an earlier
+group in another section, and some singer could sing either".
+
+**It printed:** `beat 1  T2  D4  Bea (Soprano)`, right under `beat 1  A2  F4  nobody (1 left open)`.
+
+Dee and Fay are free on that beat, so rule 5 holds. Six of the 60,000 pieces had singers on a note
+that should have been left open.
+
+### For the owner to decide
+I tried each of these. They're within the rules as written, but could hurt.
+
+- **A unison can fail a piece.** With `S1: C4` and `S2: C4`, six sopranos who all have C4 get a FAIL
+  at `--min-voices 4`, though all six would be singing that pitch. README.md suggests several parts
+  for a divisi, and doesn't warn of this.
+- **A guest can make a FAIL look worse.** Take `S1: A5:4` and `S2: C4 D4 E4 F4` at `--min-voices 2`,
+  with sopranos of C4 to A5 and C4 to C5. One note is short. Add a guest of G4 to A5, and four are,
+  all of which were covered without her.
+- **Optional notes can count as covered only because a required note changes singers midway.** For
+  `S1: A4:2` and `S2: C4? A5?`, with singers of C4 to C5 and G4 to A5, there's a PASS with no table
+  or caution. But whoever holds the A4, one optional note has nobody. Only `--assign` shows it.
+- **One hard spot can blank the suggestions far from it.** With an optional drone tied through 40
+  measures, one trade in measure 1 left an easy optional note with `nobody` in each of the other 39,
+  though a singer was free for them all.
+- **A drone can take minutes,** which is worse than the first review measured. With helpers and one
+  required note held throughout, 400 measures for 400 singers at `--min-voices 40` took 140 s with
+  `--assign`, and 3 s without. 2,000 measures for 200 singers at `--min-voices 18` hadn't finished
+  after 200 s either way. I don't count it as a bug, since few real pieces hold a note so long.
+- **A roster's row can't be commented out.** `// Bea,Soprano,C4,A5,yes` counts as an available
+  singer called `// Bea`, though `//` is a comment in the score. `#Ann` counts too, even beside a
+  guest roster's `Ann`. Each gave a PASS that needed that row.
