@@ -705,6 +705,50 @@ test "a guest roster's name can't add a line to the report, or clear the screen"
   })
 }
 
+test "a row that's struck out like a comment is refused, in any roster" with scenarios {
+  (arguments, file) = each(("struck", "struck"), ("mine --guests youth", "youth"))
+  advice = "rosters have no comments; delete the row, or mark her unavailable"
+  with_tool(() => {
+    write_file("score", "part S: Soprano, treble\nmeasure 1\nS: [C5 E5]\n")
+    write_file("struck", header + "Ann,Soprano,C4,A5,yes\n// Bea,Soprano,C4,A5,yes\n")
+    write_file("mine", header + "Ann,Soprano,C4,A5,yes\n")
+    write_file(
+      "youth",
+      """
+        school;name;section;lowest;highest;available
+        North;Cat;Soprano;C4;A5;no
+         #South;Bea;Soprano;C4;A5;yes
+
+        """,
+    )
+    expect run_command("score {arguments}")
+      == CommandResult { exit_code: 2, stderr: "rangecheck: {file}: line 3: {advice}\n" }
+  })
+}
+
+test "the header and later cells may begin like a comment" with scenarios {
+  stdout = """
+    Each note needs 1 voice.
+      Soprano: 2 of 2 available
+
+    PASS: every required note has enough voices.
+
+    """
+  with_tool(() => {
+    write_file("score", "part S: Soprano, treble\nmeasure 1\nS: [C5 E5]\n")
+    write_file(
+      "roster",
+      """
+        #,name,section,lowest,highest,available,notes
+        1,Ann,Soprano,C#4,A5,yes,#1 soloist
+        2,Bea,Soprano,C4,F#5,yes,// ask first
+
+        """,
+    )
+    expect run_command("score roster") == CommandResult { exit_code: 0, stdout }
+  })
+}
+
 data Drawn { notes: List<DrawnNote>, singers: List<DrawnSinger> }
 
 // Writes a drawn piece and choir to the files `score` and `roster`.
