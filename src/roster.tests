@@ -203,6 +203,37 @@ test "the first ditto mark in any cell is refused, and without one every singer 
   }
 }
 
+const no_comments = "rosters have no comments; delete the row, or mark her unavailable"
+
+test "a struck-out row is refused, whichever column comes first" {
+  (mark, first) = (each("//", "#", "/// ", "## "), each(0..7))
+  headings = columns + ["helps", "#"]
+  cells: List<Text> = ["Bea", "Alto", "G3", "D5", "no", "", "2"]
+  top = (headings[first..] + headings[..first]).join(",") + "\n\n"
+  rest = (cells[first + 1..] + cells[..first]).join(",")
+  expect refusal("{top}{cells[first]},{rest}") == "accepted"
+  for spaces in ["", "  ", "\t", "\u{a0}", "\u{200b} "] {
+    struck = spaces + mark + cells[first]
+    expect refusal("{top}{struck},{rest}") == "line 3: {no_comments}"
+    expect refusal("{top}\"{struck}\",{rest}") == "line 3: {no_comments}"
+  }
+}
+
+test "a comment is refused as a comment, whatever else is wrong with its row" {
+  row = each("#", "// the altos", "#,,,,", "#Ann,Alto,X,D5,yes,", `// "Lee, Bea",Alto,G3,D5,yes`)
+  expect refusal(header + "Ann,Alto,G3,D5,yes\r\n\n{row}\nCat") == "line 4: {no_comments}"
+}
+
+test "a comment mark means nothing unless it begins a row below the header" {
+  for name in ["/Bea", "/ /Bea", "Bea #2", "Bea // new", "\"Bea\n# 2\""] {
+    expect refusal(header + "{name},#2,G3,D5,yes") == "accepted"
+  }
+
+  expect refusal(`# "a",` + header) == "line 1: an unquoted cell contains a quote"
+  expect refusal("#," + header + `"1,Bea`) == "line 2: a quote isn't closed"
+  expect refusal(header + "\"Bea\n# 2\",Al\"to") == "line 3: an unquoted cell contains a quote"
+}
+
 test "a drawn choir is read back singer for singer" (seed: u64) {
   var rng = random.new(seed)
   choir = draw_roster(edit rng, with_helps: each(false, true))
