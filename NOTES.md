@@ -64,6 +64,8 @@
   appears once, and `helps` at most once. Each row that isn't blank has as many cells as the header.
 - A ditto mark is refused in the header too, and whatever kind of space follows it. It's reported
   before any other fault in the roster.
+- A row that begins with `//` or `#` is refused even if that cell is quoted, or has invisible
+  characters before the mark. That's reported before the row's other faults, except a ditto mark.
 - Availability is for the whole piece: yes, y or true, or else no, n or false. A blank is refused.
 - Lines end with LF or CR LF in both files. Any other line break in the middle of a score's line is
   refused, and so is a bare CR in the roster, unless it's in a quoted cell.

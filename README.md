@@ -48,6 +48,10 @@ Ian,Tenor,Bb2,F4,no
 C4 is middle C. Give a range as it sounds; both ends are included. Each name may appear only once.
 A singer counts only toward the parts of her own section, and of those that she helps.
 
+Rosters have no comments. To leave a singer out, delete her row or mark her unavailable. A row below
+the header is refused if its first cell, apart from spaces, begins with `//` or `#`, whatever that
+column is. So a column with values such as `#1` can't come first.
+
 Ditto marks aren't read, so write each value out. In any column, a `"` that opens a cell is refused
 if the separator or the line's end comes next, apart from spaces. So a quoted cell can't begin with
 either of those.

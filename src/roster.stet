@@ -51,7 +51,7 @@ fn read_singers(text: Str) -> List<Singer> {
   }
 
   var listed = List<Singer>(), names = Set<Text>()
-  while rows.next() {
+  while next_row(edit rows) {
     invariant are_different_people(listed)
       and every each in listed { names.has(name_key(each.name)) }
 
@@ -106,6 +106,27 @@ fn first_ditto_line(text: Str, separator: csv.Separator) -> Int? {
 
 fn read_headings(edit rows: csv.Reader) -> List<Text> {
   if rows.next() { rows.row.map(heading => name_key(heading)) } else { [] }
+}
+
+// Reads a row below the header. One that was struck out may not be valid CSV, as `// "Lee, Ann"`
+// isn't, so the cells that were read before a failure are looked at too.
+fn next_row(edit rows: csv.Reader) -> Bool {
+  has_row = rows.next() catch e {
+    refuse_comment(rows)
+    fail e
+  }
+
+  if has_row { refuse_comment(rows) }
+  has_row
+}
+
+fn refuse_comment(rows: csv.Reader) {
+  first = rows.row.first() else return
+  visible = name_key(first)
+  if visible.starts_with("//") or visible.starts_with("#") {
+    message = "rosters have no comments; delete the row, or mark her unavailable"
+    fail Mistake { message, line: rows.line }
+  }
 }
 
 fn read_singer(row: Row) -> Singer {
