@@ -696,6 +696,50 @@ test "a singer who's available in two rosters is refused, under the later one" w
   })
 }
 
+test "someone who's in two rosters is shown once" with scenarios {
+  stdout = """
+    Each note needs 1 voice.
+    Guests from youth.csv: 0 of 2 available.
+      Soprano: 1 of 2 available
+
+    Required notes that lack voices:
+      Measure 1  beat 1  S  E5  0 of 1  1 in range, shared with S C5; unavailable: Cat
+
+    FAIL: too few voices for 1 required note in 1 measure.
+
+    """
+  with_tool(() => {
+    write_file("piece.score", "part S: Soprano, treble\nmeasure 1\nS: [C5 E5]\n")
+    write_file("choir.csv", header + "Ann,Soprano,C4,A5,yes\nCat,Soprano,C4,A5,no\n")
+    write_file("youth.csv", header + "Ann,Soprano,C4,A5,no\nCat,Soprano,C4,A5,no\n")
+    expect run_command("piece.score choir.csv --guests youth.csv")
+      == CommandResult { exit_code: 1, stdout }
+  })
+}
+
+test "her row is the one where she's available, or else her first" with scenarios {
+  stdout = """
+    Each note needs 2 voices.
+    Guests from youth.csv: 1 of 2 available.
+    Guests from chapel.csv: 0 of 1 available.
+      Soprano: 2 of 3 available
+
+    Required notes that lack voices:
+      Measure 1  beat 2  S  A5  1 of 2  1 in range; unavailable: Cat
+
+    FAIL: too few voices for 1 required note in 1 measure.
+
+    """
+  with_tool(() => {
+    write_file("piece.score", "part S: Soprano, treble\nmeasure 1\nS: C5 A5\n")
+    write_file("choir.csv", header + "Ann,Soprano,C4,A5,yes\nBea,Soprano,C4,A5,no\n")
+    write_file("youth.csv", header + "BEA,Soprano,C4,F5,yes\nCat,Soprano,C4,B5,no\n")
+    write_file("chapel.csv", header + "cat,Alto,G3,D5,no\n")
+    expect run_command("piece.score choir.csv -m 2 --guests youth.csv --guests chapel.csv")
+      == CommandResult { exit_code: 1, stdout }
+  })
+}
+
 test "a guest roster's name can't add a line to the report, or clear the screen" with scenarios {
   name = "youth\nPASS\u{1b}[2J"
   with_tool(() => {
