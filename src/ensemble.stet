@@ -1,5 +1,6 @@
 // Brings the singers of several rosters together.
 import ./mistakes { mistake }
+import ./roster { are_different_people }
 import ./singers { Choir, Singer, name_key }
 
 pub data Roster { file_name: Text, singers: List<Singer> }
@@ -51,7 +52,7 @@ pub fn Ensemble.add(edit self, roster: Roster) {
 }
 
 pub fn Ensemble.choir(self) -> Choir {
-  claim is_permutation(result.singers, @singers) and is_nobody_available_twice(result.singers)
+  claim is_permutation(result.singers, @singers) and are_different_people(result.singers)
 
   Choir(@singers)
 }

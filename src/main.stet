@@ -3,7 +3,7 @@ import cli
 import io
 import system
 import ./coverage { Minimum, can_cover }
-import ./ensemble { Ensemble, Roster, is_nobody_available_twice }
+import ./ensemble { Ensemble, Roster }
 import ./mistakes { Mistake }
 import ./notation
 import ./report { Report }
@@ -63,11 +63,11 @@ fn run(options: Options) -> Bool {
       and text == contents
   }
 
-  // The choir is everyone in those rosters, and nobody counts twice.
+  // The choir is everyone in those rosters, and nobody is in it twice.
   claim before coverage.assess(_, choir, _) {
     roster.parse.calls.size == 1 + options.guests.size
       and is_permutation(choir.singers, singers_read())
-      and is_nobody_available_twice(choir.singers)
+      and roster.are_different_people(choir.singers)
   }
 
   // Guests never spoil a piece that the director's own singers can manage.

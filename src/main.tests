@@ -1122,3 +1122,41 @@ test "drawn guests count as if their rows were retyped, and never spoil a pass" 
     }
   })
 }
+
+test "a person's other rows change nothing but their own files' lines in the heading" (
+  seed: u64,
+  minimum: SmallMinimum,
+) with scenarios {
+  top = "name,section,lowest,highest,available,helps\n"
+  with_tool(() => {
+    var rng = random.new(seed), rows = List<DrawnSinger>(), guest_lines = ""
+    write_file("score", draw_score(edit rng).text)
+
+    // These rosters are drawn with the same names, but with their own sections and ranges.
+    for file in ["mine", "youth", "chapel"] {
+      var listed = draw_roster(edit rng, with_helps: true).singers
+      for edit singer in listed {
+        is_taken = rows.any(row => row.name == singer.name and row.is_available)
+        singer.is_available = not is_taken and rng.below(3) == 0
+      }
+
+      write_file(file, top + retyped_rows(listed))
+      rows += listed
+      if file == "mine" { continue }
+      available = listed.count(singer => singer.is_available)
+      guest_lines += "Guests from {file}: {available} of {listed.size} available.\n"
+    }
+
+    var people = List<DrawnSinger>()
+    for row in rows {
+      if row.is_available { people.retain(other => other.name != row.name) }
+      if people.all(other => other.name != row.name) { people.push(row) }
+    }
+
+    write_file("all", top + retyped_rows(people))
+    ran = run_command("score all -m {minimum} --assign")
+    needs = "Each note needs {minimum.with_noun("voice")}.\n"
+    expect run_command("score mine --guests youth --guests chapel -m {minimum} --assign")
+      == CommandResult { ..ran, stdout: ran.stdout.replace(needs, needs + guest_lines) }
+  })
+}

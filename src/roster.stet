@@ -11,7 +11,7 @@ const separators: List<csv.Separator> = [',', ';', '\t', '|']
 
 type Row { headings: [Text], cells: [Text] }
 
-spec fn are_different_people(singers: [Singer]) -> Bool {
+pub spec fn are_different_people(singers: [Singer]) -> Bool {
   every later in 0..singers.size, earlier in 0..later {
     name_key(singers[earlier].name) != name_key(singers[later].name)
   }
