@@ -1,11 +1,5 @@
 # Notes
 
-## Open questions
-- What if the same name is available in two rosters? Every available guest should count, but if it's
-  one person, she'd count toward two notes at once, against rule 3. Dropping a row could lose a real
-  singer, against rule 4. So we exit with 2, as for a repeat in one roster. The other way would be
-  to take them for one person, which needs a rule for whose row is believed.
-
 ## Rules that must always hold
 1. A singer's range is compared with the pitch that sounds, not the one that's written.
 2. A singer counts toward a note only if she's available and comfortable on it, and is in its
@@ -19,6 +13,7 @@
 6. Every required note that lacks the minimum is listed, under its measure.
 7. Help never lowers a required note's count.
 8. A piece that passes with my own singers never gets a FAIL because I've added guests.
+9. Nobody is counted twice in the sections' totals, or is both singing and called unavailable.
 
 ## Other rules
 - Singers may trade places during a held note, even across sections, so a note is covered if it has
@@ -71,9 +66,7 @@
   refused, and so is a bare CR in the roster, unless it's in a quoted cell.
 - A score with no notes, or a roster with no singers, is refused.
 - A name that's available in two rosters is refused under the later file's name, after that file's
-  own faults and before the next file's. That goes for a file that's given twice, too. Rosters may
-  share a name that's available in at most one of them, and the report then shows each row as a
-  singer of her own.
+  own faults and before the next file's. That goes for a file that's given twice, too.
 - Control characters in a guest roster's name are replaced in the heading, as they are in a title.
 - Suggestions name no more singers than the minimum. In a passage of overlapping notes, they go to
   covered required notes, then short ones, then optional ones. If one of those groups can't be

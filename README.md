@@ -104,8 +104,12 @@ Guests from youth.csv: 2 of 3 available.
 Guests from chapel.csv: 1 of 2 available.
 ```
 
-A name may be available in only one of the rosters, so that nobody counts twice. If it's one person,
-mark her available in just one file. If they're two people, give them different names.
+Matching names in different rosters are taken for one person, so two people need different names.
+Her row is the one where she's available, or else her first: your roster's, then the guests' in the
+order given. Her other rows are checked for faults and counted in their own file's `Guests from`
+line, and play no other part in the report.
+
+A name may be available in only one of the rosters, so mark her available in just one file.
 
 A roster that breaks that rule, can't be read or has any other fault exits with 2, and no report.
 Only the first fault is shown: the score's, then your roster's, then the guests' in the order given.
@@ -164,9 +168,10 @@ Proved, for every score that's accepted:
 Also proved:
 
 - A pitch is read as it's spelled, and has the height that it has on a keyboard.
-- The choir that's checked has exactly the singers of the rosters that were accepted.
-- No name appears twice in an accepted roster, or is available twice in the choir. But one person
-  whose name is spelled in two ways counts as two singers.
+- The choir that's checked has exactly one row for each name in the rosters that were accepted: the
+  one where she's available, or else her first.
+- No name appears twice in an accepted roster. But one person whose name is spelled in two ways
+  counts as two singers.
 
 Only tested:
 
@@ -235,8 +240,8 @@ measures, ties, helpers and unavailable singers. They write those out as files, 
 them, and compare its tables, last line and exit code with a separate, plain checker. They also
 check that the suggestions can be sung, with nobody on two notes at once in any sections, that they
 put nobody on an optional note whom the required notes could use, and that no helper has a free
-singer's place. Drawn guests have to give the same report as one roster with all the rows retyped,
-apart from their lines in the heading.
+singer's place. Drawn guests have to give the same report as one roster with each person's row
+retyped, apart from their lines in the heading.
 
 The proofs don't rule out a crash. Indexes and sums that aren't proved safe are checked as the
 program runs, and a failed check exits with 101 and no verdict.

@@ -23,11 +23,12 @@ test "nobody can be available in two rosters, even in another section" {
   name = each("Zoë O'Neil", "ZOË  o'neil", "Zoë\u{a0}O’Neil", "Zoë O'Neil\u{200b}")
   expect joined(["Ann,Alto,yes", "Zoë O'Neil,Alto,yes", "Bea,Alto,yes", "{name},Tenor,yes"])
     == "{name} is listed twice, here and in 2.csv; if these are two people, give them different names"
+      + "; if it's one person, mark her available in just one file"
 }
 
-test "rosters may share a name that's available in at most one" {
-  (first, second) = each(("yes", "no"), ("no", "yes"), ("no", "no"))
-  expect joined(["Ann,Alto,{first}", "Ann,Alto,{second}"]) == "Ann, Ann"
+test "a name that's available in at most one roster is one person's" {
+  (first, second, kept) = each(("yes", "no", "Ann"), ("no", "yes", "ANN"), ("no", "no", "Ann"))
+  expect joined(["Ann,Alto,{first}", "ANN,Alto,{second}"]) == kept
 }
 
 test "an unavailable row doesn't hide a repeat" {

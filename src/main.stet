@@ -66,8 +66,7 @@ fn run(options: Options) -> Bool {
   // The choir is everyone in those rosters, and nobody is in it twice.
   claim before coverage.assess(_, choir, _) {
     roster.parse.calls.size == 1 + options.guests.size
-      and is_permutation(choir.singers, singers_read())
-      and roster.are_different_people(choir.singers)
+      and ensemble.are_people_of(choir.singers, singers_read())
   }
 
   // Guests never spoil a piece that the director's own singers can manage.
@@ -90,10 +89,10 @@ fn run(options: Options) -> Bool {
   piece = load(options.score, notation.parse)
   var everyone = Ensemble()
   _ = enlist(edit everyone, options.roster)
-  spec own = everyone.singers
+  spec own = everyone.rows
   var guests = List<Roster>()
   for file in options.guests {
-    invariant everyone.singers == singers_read()
+    invariant everyone.rows == singers_read()
 
     guests.push(enlist(edit everyone, file))
   }

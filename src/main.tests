@@ -686,7 +686,8 @@ test "a singer who's available in two rosters is refused, under the later one" w
     ("--guests mine", "mine: Hal is listed twice, here and in mine"),
     ("--guests youth --guests ./youth", "./youth: Jon is listed twice, here and in youth"),
   )
-  stderr = "rangecheck: {repeat}; if these are two people, give them different names\n"
+  stderr = "rangecheck: {repeat}; if these are two people, give them different names; "
+    + "if it's one person, mark her available in just one file\n"
   with_tool(() => {
     write_file("score", "part T: Tenor, treble8vb\nmeasure 1\nT: [C5 E5]\n")
     write_file("mine", header + "Hal,Tenor,C3,G4,yes\n")

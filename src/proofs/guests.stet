@@ -1,8 +1,11 @@
 // Why a choir that gains singers can still cover all that it could.
 part of coverage
 
+// Only the available singers matter, since an unavailable row may give way to a guest roster's.
 spec fn is_among(few: [Singer], many: [Singer]) -> Bool {
-  every singer in few { few.count_of(singer) <= many.count_of(singer) }
+  every singer in few {
+    not singer.is_available or few.count_of(singer) <= many.count_of(singer)
+  }
 }
 
 pub proof fn guests_spoil_nothing(piece: Score, hosts: [Singer], whole: Choir, minimum: Int) {
