@@ -124,6 +124,38 @@ test "a trade during a held note gets a caution, and shows in the suggestions" w
   })
 }
 
+test "a measure that needs no trade gets no caution, however often it's repeated" with scenarios {
+  stdout = """
+    Each note needs 3 voices.
+      Soprano: 7 of 7 available
+
+    PASS: every required note has enough voices.
+
+    """
+  singers = """
+    Ann,Soprano,Eb4,F5,yes
+    Bea,Soprano,E4,Ab5,yes
+    Cat,Soprano,C#4,E5,yes
+    Dee,Soprano,D4,E5,yes
+    Eve,Soprano,C#4,G5,yes
+    Flo,Soprano,D4,F5,yes
+    Gia,Soprano,D4,Eb5,yes
+    """
+  with_tool(() => {
+    write_file("roster", header + singers)
+    for last in 1..=60 {
+      var score = "part S1: Soprano, treble\npart S2: Soprano, treble\n"
+      for number in 1..=last {
+        tie = if number < last { "~" } else { "" }
+        score += "measure {number}\nS1: A4:1/2 Eb4 F5 D4 A4:1/2{tie}\nS2: Eb4:2 E5 Eb4\n"
+      }
+
+      write_file("score", score)
+      expect run_command("score roster -m 3") == CommandResult { exit_code: 0, stdout }
+    }
+  })
+}
+
 test "an optional note gets no caution" with scenarios {
   with_tool(() => {
     expect run_command("hymn choir").stdout
