@@ -1,6 +1,7 @@
 import ./coverage { Minimum, assess }
+import ./planted { draw_planted }
 import ./samples { SmallChoir, SmallMinimum, SmallNote, SmallScore }
-import ./samples { each_layout, small_choir, small_score, soprano_lines, sopranos }
+import ./samples { choir_of, each_layout, small_choir, small_score, soprano_lines, sopranos }
 
 fn suggested(lines: Str, ranges: Str, minimum: Minimum = 1) -> List<Text> {
   piece = soprano_lines(lines)
@@ -84,4 +85,36 @@ test "finds the one answer to a long chain of suspensions" {
   chain = " E5:2".repeat(20)
   expect suggested("{chain} C4:2 r | r{chain} E5:2", "Ann,D4,A5 Bea,C4,F5").join(" ")
     == "Bea Ann ".repeat(21).trim()
+}
+
+fn unfilled_notes(piece: Score, choir: Choir, minimum: Minimum) -> Int {
+  suggest(piece, choir, assess(piece, choir, minimum)).count(numbers => numbers.size < minimum)
+}
+
+// The search may miss an answer now and then, so the next two tests have fixed seeds.
+test "a tight passage is filled whatever the roster's order, and whoever is borrowed" {
+  piece =
+    soprano_lines("r {"Eb4:2 F5:2 D4:2 A4:2 ".repeat(12)} | {"Eb4:4 E5:2 Eb4:2 ".repeat(12)} r")
+  var ranges = "Eb4,F5 E4,Ab5 C#4,E5 D4,E5 C#4,G5 D4,F5 D4,Eb5".words().list()
+  var rng = random.new(1)
+  borrowed = each(0..=7)
+  for _ in 0..10 {
+    rng.shuffle(edit ranges)
+    rows = List.filled_by(
+      ranges.size,
+      at => "N{at},{if at < borrowed { "Alto" } else { "Soprano" }},{ranges[at]},Soprano",
+    )
+    expect unfilled_notes(piece, choir_of(rows.join(" ")), 3) == 0
+  }
+}
+
+test "a repeated phrase that has an answer is filled" {
+  // In these, the singer who's easiest to move is never the one who has to.
+  traps: List<u64> = [2788, 3786, 4384, 4644, 8325, 9383, 9836, 12669, 18596, 19295]
+  borrowed = each(0, 3)
+  for seed in List.filled_by(300, number => u64(number)) + traps {
+    var rng = random.new(seed)
+    drawn = draw_planted(edit rng, parts: 2, repeats: 20, with_optional: false)
+    expect unfilled_notes(drawn.piece, drawn.choir(borrowed), drawn.minimum) == 0
+  }
 }
