@@ -10,7 +10,11 @@ import ./score { Note, Score }
 import ./singers { Choir }
 
 // A passage with no answer costs this many rounds. More would miss fewer answers.
-const max_rounds = 1000
+const max_rounds = 1100
+
+// While urgency grows by ones, the singer who has the least to give up is always the first to move,
+// even if that never helps. After this many rounds it grows faster, so that others get a turn.
+const patient_rounds = 1000
 
 // The order in which notes get their singers. The first two are required notes, and the third is
 // what's kept in reserve for them.
@@ -172,13 +176,13 @@ fn Search.lacking(self) -> Int { @demands.sum(demand => demand.lacking) }
 // Returns the best state that it saw in which the `settled` notes lack nobody.
 fn improved(take search: Search, settled: [Size]) -> Search {
   var best = copy search, rng = random.new(1)
-  for _ in 0..max_rounds {
+  for round in 0..max_rounds {
     if best.lacking() == 0 { break }
     for edit path in search.paths { path.choose_again(edit search.demands, search.reserves) }
     keeps_settled = settled.all(position => search.demands[position].lacking == 0)
     if keeps_settled and search.lacking() < best.lacking() { best = search }
     for edit demand in search.demands {
-      if demand.lacking > 0 { demand.urgency += 1 }
+      if demand.lacking > 0 { demand.urgency += 1 + max(round - patient_rounds, 0) }
     }
 
     // In a fixed order, the same few singers can chase each other forever.

@@ -13,6 +13,10 @@ import ./singers { Choir }
 // The search for one more voice gives up after taking this many singers from their posts.
 const max_upsets = 200
 
+// The singer who has the least to give up may only go back and forth between two posts. So once a
+// post is more urgent than this, others get a chance at it.
+const patient_urgency = 8
+
 // A post is a note, or a note's seats in a reserve. Nobody is on a post and one of its rivals.
 type Post {
   able: List<Size>,  // the singers who can take it, in the order that they're asked
@@ -192,9 +196,10 @@ fn Plan.least_needed(edit self, post: Size, reach: Reach) -> Size? {
   var best = List<Size>(), least = Int.max_value()
   for singer in @posts[post].able {
     if not @may_ask(singer, post, reach) { continue }
-    cost =
+    var cost =
       @posts[post].rivals.sum(rival => Int(@posts[rival].is_on[singer]) * @posts[rival].urgency)
     if cost == 0 { return singer }
+    if @posts[post].urgency > patient_urgency { cost += @rng.below(@posts[post].urgency) }
     if cost < least { best.clear() }
     least = min(least, cost)
     if cost == least { best.push(singer) }
