@@ -544,6 +544,85 @@ test "no helper is named in a passage that needs none" with scenarios {
   })
 }
 
+const three_sopranos =
+  "part S1: Soprano, treble\npart S2: Soprano, treble\npart S3: Soprano, treble\nmeasure 1\n"
+
+test "an optional note isn't left open while a singer of its section is free" with scenarios {
+  score = three_sopranos + "S1: C#4? Eb4? r:3\nS2: D4:3 Eb4 C#4\nS3: r:2 C4:3"
+  singers = """
+    Ann,Soprano,C4,Eb4,yes,
+    Bea,Soprano,C4,D4,yes,
+    Cat,Soprano,C4,Eb4,yes,
+    Dee,Soprano,C4,Eb4,yes,
+    Eve,Soprano,C4,Eb4,yes,
+    Fay,Soprano,C4,D4,yes,
+    """
+  with_tool(() => {
+    rows = table_rows(run_with_helps(score, singers, "-m 3 --assign").stdout, "Suggested singers")
+    expect rows[0][2..] == ["S1", "C#4", "Bea, Eve, Fay"]
+  })
+}
+
+test "a singer who's no longer needed as a helper takes her own section's note" with scenarios {
+  score = """
+    part S1: Soprano, treble
+    part S2: Soprano, treble
+    part A1: Alto, treble
+    part A2: Alto, treble
+    measure 1
+    S1: Eb4:4
+    S2: Eb4:2 C#4:2
+    A1: D4:3 Eb4
+    A2: C4:3 Eb4
+    """
+  singers = """
+    Ann,Soprano,C#4,Eb4,yes,
+    Bea,Soprano,C4,Eb4,yes,
+    Cat,Soprano,C4,Eb4,yes,Alto
+    Dee,Soprano,C4,Eb4,yes,
+    Eve,Soprano,C4,Eb4,yes,
+    Fay,Alto,C4,Eb4,yes,
+    Gia,Alto,C4,Eb4,yes,
+    Hal,Alto,C4,Eb4,yes,
+    Ian,Alto,C4,D4,yes,Soprano
+    Joe,Alto,C4,D4,yes,Soprano
+    Kim,Alto,C4,Eb4,yes,
+    Lea,Alto,C4,Eb4,yes,Soprano
+    """
+  options = each("-m 3", "-m 3 --assign")
+  with_tool(() => {
+    ran = run_with_helps(score, singers, options)
+    expect ran.exit_code == 0
+    expect not ran.stdout.contains("left open") and not ran.stdout.contains("trade")
+  })
+}
+
+test "a short note gets its free singer, even while a covered note is open" with scenarios {
+  score = """
+    part S1: Soprano, treble
+    part S3: Soprano, treble
+    part A2: Alto, treble
+    part T2: Tenor, treble
+    measure 1
+    S1: r D4:2
+    S3: r E4 C4
+    A2: F4:3
+    T2: D4? r:2
+    """
+  singers = """
+    Ann,Soprano,C4,Eb4,yes,
+    Bea,Soprano,C#4,F4,yes,Alto+Tenor
+    Dee,Soprano,D4,F4,yes,Alto
+    Eve,Soprano,C4,F4,yes,
+    Fay,Alto,D4,F4,yes,
+    """
+  with_tool(() => {
+    rows = table_rows(run_with_helps(score, singers, "-m 2 --assign").stdout, "Suggested singers")
+    expect rows[0][2..] == ["A2", "F4", "Fay"]
+    expect rows[1][2..] == ["T2", "D4", "Bea (Soprano)"]
+  })
+}
+
 test "an empty name under helps exits with 2" with scenarios {
   with_tool(() => {
     ran = run_with_helps(
