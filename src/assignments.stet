@@ -6,6 +6,7 @@ import random
 import ./coverage { Coverage }
 import ./division { can_sing, fill_most }
 import ./helping
+import ./idle
 import ./score { Note, Score }
 import ./singers { Choir }
 
@@ -28,6 +29,15 @@ pub fn suggest(
   counts: Coverage,
   down_to: Priority = :optional,
 ) -> List<List<Size>> {
+  require counts.voices.size == piece.notes.size
+
+  // No required note is left open while a singer of its section is free to take it.
+  claim every index, note in piece.notes {
+    if not note.is_optional and (down_to != :covered or counts.voices[index] >= counts.minimum) {
+      idle.wastes_nobody(result, index, piece, choir, counts.voices)
+    }
+  }
+
   var assigned = piece.notes.map(_ => List<Size>()), linked = List<List<Size>>()
   unhelped = choir.without_help()
   for passage in passages(piece) {

@@ -1130,16 +1130,39 @@ fn Drawn.expect_only_spare_singers(self, names: [List<Text>], minimum: Int) {
   }
 }
 
+// The singers of a note's own section who could take it, and have nothing else while it lasts.
+fn Drawn.free_for(self, note: DrawnNote, names: [List<Text>]) -> List<DrawnSinger> {
+  var free =
+    model.without_help(@singers).filter(each => each.is_available and model.suits(each, note))
+  for other, rival in @notes {
+    if model.overlap(note, rival) { free.retain(singer => not names[other].has(singer.name)) }
+  }
+
+  free
+}
+
+// Nobody is free for an open note, unless it's optional, and either she could sing an open required
+// note that overlaps it or the required ones couldn't spare her.
+fn Drawn.expect_no_needless_gap(self, names: [List<Text>], voices: [Int], minimum: Int) {
+  open = List.filled_by(@notes.size, at => at).filter(at => names[at].size < voices[at])
+  required = open.map(at => @notes[at]).filter(note => not note.is_optional)
+  for index in open {
+    note = @notes[index]
+    for singer in @free_for(note, names) {
+      expect note.is_optional
+      var added = copy names
+      added[index].push(singer.name)
+      expect required.any(other => model.overlap(note, other) and model.suits(singer, other))
+        or not @has_only_spare_singers(note, added, minimum)
+    }
+  }
+}
+
 // Nobody of a note's own section is free to take a helper's place, unless the note is optional and
 // the required ones couldn't spare her.
 fn Drawn.expect_no_needless_helper(self, names: [List<Text>], minimum: Int) {
   for index, note in @notes {
-    var free =
-      model.without_help(@singers).filter(each => each.is_available and model.suits(each, note))
-    for other, rival in @notes {
-      if model.overlap(note, rival) { free.retain(singer => not names[other].has(singer.name)) }
-    }
-
+    free = @free_for(note, names)
     for position, name in names[index] {
       if @singer(name).section == note.section { continue }
       for singer in free {
@@ -1180,6 +1203,7 @@ test "the suggestions for a drawn piece can be sung, and a gap in a covered note
       input.expect_singable(names, voices, minimum)
       input.expect_only_spare_singers(names, minimum)
       input.expect_no_needless_helper(names, minimum)
+      input.expect_no_needless_gap(names, voices, minimum)
       input.expect_cautions(stdout, names, voices, minimum)
       input.expect_cautions(run_command("score roster -m {minimum}").stdout, names, voices, minimum)
     }
