@@ -14,6 +14,8 @@
 7. Help never lowers a required note's count.
 8. A piece that passes with my own singers never gets a FAIL because I've added guests.
 9. Nobody is counted twice in the sections' totals, or is both singing and called unavailable.
+10. No required note is left open while a singer of its section could take it and is free
+    throughout.
 
 ## Other rules
 - Singers may trade places during a held note, even across sections, so a note is covered if it has
@@ -68,12 +70,16 @@
 - A name that's available in two rosters is refused under the later file's name, after that file's
   own faults and before the next file's. That goes for a file that's given twice, too.
 - Control characters in a guest roster's name are replaced in the heading, as they are in a title.
-- Suggestions name no more singers than the minimum. In a passage of overlapping notes, they go to
-  covered required notes, then short ones, then optional ones. If one of those groups can't be
-  filled with singers who stay on their notes, the later ones are left open. So are the optional
-  notes, if no way is found to keep back the singers whom the required notes could use.
-- A passage is one section's. A note is also left open if it overlaps an open note of an earlier
-  group in another section, and some singer could sing either.
+- Suggestions name no more singers than a note's count, and it's open if they name fewer. In a
+  passage of overlapping notes, they go to covered required notes, then short ones, then optional
+  ones. If one of those groups can't be filled with singers who stay on their notes, the later ones
+  are held up. So are the optional notes, if no way is found to keep back the singers whom the
+  required notes could use.
+- A passage is one section's. A note is also held up if it overlaps an open note of an earlier group
+  in another section, and some singer could sing either.
+- A note that's held up gets no helper, and nobody is moved for it. Like any open note, it still gets
+  the singers of its own section who are free for its whole length. But an optional note gets nobody
+  whom the required notes can't spare, or who could sing an open required note that overlaps it.
 - Suggestions never name a helper while a singer of the note's own section could take it and is free
   for its whole length. They name none where the overlapping notes, of all the sections that share
   singers, can be filled without help. A helper may be named to avoid a trade, even on a note whose

@@ -59,6 +59,10 @@ pub fn suggest(
     helping.complete(edit assigned, linked, piece, choir, counts, down_to)
   }
 
+  ranks = piece.indexes()
+    .map(index => Int(priority(piece.notes[index], counts.voices[index], counts.minimum)))
+  wanted = piece.indexes().filter(index => ranks[index] <= Int(down_to))
+  idle.fill_gaps(edit assigned, wanted.sorted_by(index => ranks[index]), piece, choir, counts)
   assigned
 }
 

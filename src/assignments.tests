@@ -75,9 +75,9 @@ test "optional notes share those who can be spared, and don't take them all" {
   expect suggested(music, ranges)[2..] == ["", "Cat", "Ann"]
 }
 
-test "later groups are left open while a covered note is, even if someone is free for them" {
+test "later groups get those who are free for them, even while a covered note is open" {
   ranges = "Ann,D4,A5 Bea,C4,F5 Cat,C7,C7"
-  expect suggested("E5:2 | A5 C4 | C7?:2", ranges) == ["", "Ann", "", "Bea"]
+  expect suggested("E5:2 | A5 C4 | C7?:2", ranges) == ["", "Ann", "Cat", "Bea"]
   expect suggested("E5:2 | A5 r | C7?:2", ranges) == ["Bea", "Ann", "Cat"]
 }
 

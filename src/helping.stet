@@ -7,6 +7,7 @@ import random
 import ./assignments { Priority, priority }
 import ./coverage { Coverage }
 import ./division { able_singers, can_sing, fill_most }
+import ./idle
 import ./score { Note, Score }
 import ./singers { Choir }
 
@@ -47,12 +48,16 @@ pub fn complete(
   linked = Set.of(passages.flat_map(passage => passage))
   for level in Priority.all {
     if level == :reserved { plan.add_reserves(linked, counts) }
-    notes = passages
-      .filter(passage => not passage.any(note => left_open.has(note)))
-      .flat_map(passage => passage)
+    held_up = Set.of(
+      passages
+        .filter(passage => passage.any(note => left_open.has(note)))
+        .flat_map(passage => passage)
+    )
+    group = linked.keys()
       .filter(note => priority(piece.notes[note], counts.voices[note], counts.minimum) == level)
-      .filter(note => not plan.competes_with_any(note, left_open))
       .sorted()
+    notes =
+      group.filter(note => not held_up.has(note) and not plan.competes_with_any(note, left_open))
 
     // No helper is asked until the sections have done what they can.
     for note in notes {
@@ -65,7 +70,7 @@ pub fn complete(
       if level == :covered { plan.pass_gap_to_held_notes(note, counts.minimum) }
     }
 
-    left_open.extend(notes.filter(note => plan.posts[note].voices < counts.voices[note]))
+    if level is :covered | :short { left_open.extend(plan.close_gaps(group, counts)) }
     if level == down_to { break }
   }
 
@@ -232,6 +237,27 @@ fn Plan.pass_gap_to_held_notes(edit self, note: Size, wanted: Size) {
 }
 
 fn length(note: Note) -> Int { note.end - note.start }
+
+// Gives open required notes to the free singers of their sections, including helpers who can be
+// relieved. Returns the notes that are still open.
+fn Plan.close_gaps(edit self, notes: [Size], counts: Coverage) -> List<Size> {
+  open = @use_idle(notes, counts)
+  if not open.is_empty() { @relieve_helpers() }
+  @use_idle(open, counts)
+}
+
+fn Plan.use_idle(edit self, notes: [Size], counts: Coverage) -> List<Size> {
+  if notes.all(note => @posts[note].voices == counts.voices[note]) { return [] }
+  var assigned = @piece.indexes().map(note => @singers_on(note))
+  idle.fill_gaps(edit assigned, notes, @piece, @choir, counts)
+  for note in notes {
+    for singer in assigned[note] {
+      if not @posts[note].is_on[singer] { @toggle(Move { singer, post: note }) }
+    }
+  }
+
+  notes.filter(note => @posts[note].voices < counts.voices[note])
+}
 
 // Replaces helpers with free singers of the notes' own sections. A helper who's relieved may in
 // turn be free to relieve one in her own.

@@ -36,10 +36,10 @@ test "a trade across sections leaves the held note open, whichever section has i
   expect suggested("T: D4:2 | A: F3 A4", choir) == ["", "Fay", "Gia"]
 }
 
-test "an open note holds up only the optional notes of its passage, and those that it competes with" {
+test "an open note doesn't keep an optional one from a singer who's of no use to it" {
   choir = "Fay,Alto,F3,E4,Tenor Gia,Alto,C4,D5,Tenor Ida,Alto,C5,C5, Ann,Soprano,C6,C6,Alto"
   expect suggested("T: D4:2 D4? | A: [F3 C5?] A4 r | S: C6?:3", choir)
-    == ["", "Fay", "", "Ann", "Gia", "Fay"]
+    == ["", "Fay", "Ida", "Ann", "Gia", "Fay"]
 }
 
 test "a singer whom another section's short note could use isn't on an optional one" {

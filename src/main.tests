@@ -589,11 +589,13 @@ test "a singer who's no longer needed as a helper takes her own section's note" 
     Kim,Alto,C4,Eb4,yes,
     Lea,Alto,C4,Eb4,yes,Soprano
     """
-  options = each("-m 3", "-m 3 --assign")
+  title = "Covered, but singers may have to trade places during a held note"
   with_tool(() => {
-    ran = run_with_helps(score, singers, options)
-    expect ran.exit_code == 0
-    expect not ran.stdout.contains("left open") and not ran.stdout.contains("trade")
+    stdout = run_with_helps(score, singers, "-m 3 --assign").stdout
+    expect table_rows(stdout, "Suggested singers")[3][2..] == ["A2", "C4", "Fay, Joe, Lea"]
+    for report in [stdout, run_with_helps(score, singers, "-m 3").stdout] {
+      expect table_rows(report, title).map(row => row[2..4].join(" ")) == ["S1 Eb4"]
+    }
   })
 }
 
@@ -1081,25 +1083,12 @@ fn Drawn.expect_singable(self, names: [List<Text>], voices: [Int], minimum: Int)
     }
   }
 
-  // While a note is left open, those of a lower rank that overlap it get nobody, if they're in its
-  // section or someone could sing either.
-  ranks = List.filled_by(@notes.size, index => if @notes[index].is_optional {
-    0
-  } else if voices[index] < minimum {
-    1
-  } else {
-    2
-  })
-
+  // Nobody is on an optional note who could sing an open required note that overlaps it.
   for index, note in @notes {
-    if names[index].size == voices[index] { continue }
+    if note.is_optional or names[index].size == voices[index] { continue }
     for other, rival in @notes {
-      competes = rival.section == note.section
-        or @singers.any(
-          each => each.is_available and model.suits(each, note) and model.suits(each, rival)
-        )
-      if not competes or not model.overlap(note, rival) { continue }
-      expect ranks[other] >= ranks[index] or names[other].is_empty()
+      if not rival.is_optional or not model.overlap(note, rival) { continue }
+      expect not names[other].any(name => model.suits(@singer(name), note))
     }
   }
 }
