@@ -547,6 +547,50 @@ test "no helper is named in a passage that needs none" with scenarios {
 const three_sopranos =
   "part S1: Soprano, treble\npart S2: Soprano, treble\npart S3: Soprano, treble\nmeasure 1\n"
 
+test "no helper is borrowed where the sopranos can take one part each" with scenarios {
+  score = three_sopranos + "S1: D4:4\nS2: B4 B4 B4:2\nS3: D5:3 E4?"
+  singers = """
+    Ann,Soprano,D4,C5,yes,
+    Bea,Soprano,B4,D5,yes,
+    Cat,Soprano,D4,D5,yes,
+    Fay,Alto,F3,D5,yes,Soprano
+    """
+  stdout = """
+    Each note needs 1 voice.
+      Soprano: 3 of 3 available; 1 can help
+      Alto: 1 of 1 available, but the score has no notes for this section
+
+    Suggested singers:
+      Measure 1  beat 1  S1  D4  Ann
+                 beat 1  S2  B4  Bea
+                 beat 1  S3  D5  Cat
+                 beat 2  S2  B4  Bea
+                 beat 3  S2  B4  Bea
+                 beat 4  S3  E4  Cat
+
+    PASS: every required note has enough voices.
+
+    """
+  with_tool(() => {
+    expect run_with_helps(score, singers, "--assign") == CommandResult { exit_code: 0, stdout }
+  })
+}
+
+test "no helper is borrowed where two sopranos can change lines" with scenarios {
+  score = three_sopranos + "S1: [F#4 E4?]:4\nS2: Ab4 F4:2 E4\nS3: F#4?:2 F#4:2"
+  singers = """
+    Ann,Soprano,Eb4,F#4,yes,
+    Bea,Soprano,E4,Ab4,yes,
+    Cat,Soprano,D4,F#4,yes,
+    Dee,Soprano,F4,Bb4,yes,
+    Fay,Alto,F3,D5,yes,Soprano
+    """
+  with_tool(() => {
+    rows = table_rows(run_with_helps(score, singers, "--assign").stdout, "Suggested singers")
+    expect rows.map(row => row[4]) == ["Dee", "Cat", "Bea", "Ann", "Bea", "Ann", "Bea"]
+  })
+}
+
 test "an optional note isn't left open while a singer of its section is free" with scenarios {
   score = three_sopranos + "S1: C#4? Eb4? r:3\nS2: D4:3 Eb4 C#4\nS3: r:2 C4:3"
   singers = """
