@@ -1,4 +1,5 @@
 import ./coverage { Minimum, assess }
+import ./planted { draw_planted }
 import ./samples { SmallChoir, SmallMinimum, SmallScore }
 import ./samples { choir_of, score_of, small_choir, small_score }
 
@@ -66,5 +67,22 @@ test "no helper is named if the same counts can be filled without help" (
   for index, numbers in assignments.suggest(piece, choir, counts) {
     expect numbers.size == counts.voices[index]
     expect numbers.all(number => choir.singers[number].is_in(piece.notes[index].section))
+  }
+}
+
+test "no helper is named in a tight passage that's filled when nobody helps" (seed: u64) {
+  var rng = random.new(seed)
+  for parts in 2..=5 {
+    drawn = draw_planted(edit rng, parts, repeats: 3, with_optional: true)
+    choir = drawn.choir(borrowed: 0, others: "Fay,Alto,F3,D5,Soprano")
+    unhelped = choir.without_help()
+    own = assignments.suggest(drawn.piece, unhelped, assess(drawn.piece, unhelped, drawn.minimum))
+    if own.any(numbers => numbers.size < drawn.minimum) { continue }
+
+    counts = assess(drawn.piece, choir, drawn.minimum)
+    for numbers in assignments.suggest(drawn.piece, choir, counts) {
+      expect numbers.size == drawn.minimum
+      expect numbers.all(number => choir.singers[number].name != "Fay")
+    }
   }
 }

@@ -12,10 +12,11 @@ data Range { lowest: Int, highest: Int }
 pub type Planted { pub piece: Score, pub minimum: Minimum, ranges: List<Range> }
 
 // Each soprano part repeats a phrase, a beat out of step with the next part. It has a team of just
-// the minimum, and one more singer may stand in for someone on any note of the first part.
+// the minimum. Either some notes are optional, or there's one more singer, who may stand in for
+// someone on any note of the first part.
 pub fn draw_planted(edit rng: Rng, parts: Int, repeats: Int, with_optional: Bool) -> Planted {
   minimum = 1 + rng.below(3)
-  var ranges = List.filled_by(parts * minimum + 1, _ => Range {
+  var ranges = List.filled_by(parts * minimum + Int(not with_optional), _ => Range {
     lowest: [0, 0, 0, 1, 2][rng.below(5)],
     highest: [2, 3, 4, 4][rng.below(4)],
   })
@@ -25,7 +26,10 @@ pub fn draw_planted(edit rng: Rng, parts: Int, repeats: Int, with_optional: Bool
     var phrase = "", beats_left = 8
     while beats_left > 0 {
       var team = copy ranges[number * minimum..(number + 1) * minimum]
-      if number == 0 and rng.below(2) == 0 { team[rng.below(minimum)] = ranges[ranges.size - 1] }
+      if not with_optional and number == 0 and rng.below(2) == 0 {
+        team[rng.below(minimum)] = ranges[ranges.size - 1]
+      }
+
       edges = [team.map(each => each.lowest).max(), team.map(each => each.highest).min()]
       edge = edges[rng.below(2)] else panic("a team has singers")
       mark = if with_optional and rng.below(3) == 0 { "?" } else { "" }
