@@ -81,8 +81,9 @@
   the singers of its own section who are free for its whole length. But an optional note gets nobody
   whom the required notes can't spare, or who could sing an open required note that overlaps it.
 - Suggestions never name a helper while a singer of the note's own section could take it and is free
-  for its whole length. They name none where the overlapping notes, of all the sections that share
-  singers, can be filled without help. A helper may be named to avoid a trade, even on a note whose
-  count needs no help.
+  for its whole length. They name none where the overlapping notes, optional ones included, are all
+  filled to the minimum when every `helps` cell is blank. Notes of two sections count as overlapping
+  only if some singer could sing either. A helper may be named to avoid a trade, even on a note
+  whose count needs no help.
 - A singer who's kept back for a required note can't take an optional one, so a helper may be named
   for it.

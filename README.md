@@ -86,8 +86,8 @@ PASS: every required note has enough voices, 1 of them with help.
 ```
 
 `--assign` shows a helper with her own section, as in `Fay (Alto)`. It never names one while a
-singer of the note's own section could take it and is free, or in a passage that it can fill without
-help.
+singer of the note's own section could take it and is free, or where it fills all the overlapping
+notes to the minimum, optional ones included, when every `helps` cell is blank.
 
 ## Guests from other choirs
 

@@ -3,8 +3,8 @@
 // Where notes overlap unevenly that's a hard scheduling problem, and this search can miss an
 // answer. So it never decides whether a piece passes.
 import random
-import ./coverage { Coverage }
-import ./division { can_sing, fill_most }
+import ./coverage { Coverage, Minimum }
+import ./division { able_singers, can_sing, divide, fill_most }
 import ./helping
 import ./idle
 import ./score { Note, Score }
@@ -56,7 +56,14 @@ pub fn suggest(
   }
 
   if not linked.is_empty() {
+    // At this point the covered notes get just what they would if nobody helped.
+    covered_alone = piece.indexes().filter(index => counts.alone[index] == counts.minimum)
+    idle.fill_gaps(edit assigned, covered_alone, piece, choir, counts)
+    found_alone = assigned.map(singers => singers.size)
     helping.complete(edit assigned, linked, piece, choir, counts, down_to)
+    if down_to == :optional {
+      undo_needless_help(edit assigned, found_alone, piece, choir, counts)
+    }
   }
 
   ranks = piece.indexes()
@@ -79,6 +86,68 @@ fn passages(piece: Score) -> List<List<Size>> {
   }
 
   found
+}
+
+// The search in ./helping only moves a few singers, so it may borrow one for the sake of an
+// optional note where the section could have regrouped. Wherever it has named a helper, this takes
+// the suggestions that there'd be if nobody helped, so long as those fill every note.
+fn undo_needless_help(
+  edit assigned: List<List<Size>>,
+  found_alone: [Int],
+  piece: Score,
+  choir: Choir,
+  counts: Coverage,
+) {
+  unhelped = choir.without_help()
+  var seen = Set<Size>()
+  for first, note in piece.notes {
+    if seen.has(first) { continue }
+    if assigned[first].all(singer => choir.singers[singer].is_in(note.section)) { continue }
+    indexes = entangled_with(first, piece, choir)
+    seen.extend(indexes)
+
+    // A search that fails is slow, so there's none if a note is known to fall short.
+    required = indexes.filter(index => not piece.notes[index].is_optional)
+    if required.any(index => found_alone[index] < counts.minimum) { continue }
+    stretch = Score(none, indexes.map(index => piece.notes[index]))
+    own = fill_completely(stretch, unhelped, counts.minimum) else continue
+    for position, index in indexes { assigned[index] = own[position] }
+  }
+}
+
+// Returns the suggestions for a choir in which nobody helps, if they give every note the minimum.
+fn fill_completely(piece: Score, unhelped: Choir, minimum: Minimum) -> List<List<Size>>? {
+  if minimum > unhelped.singers.size { return none }
+  voices = piece.notes.map(_ => Size(minimum))
+  for note in piece.notes {
+    if divide(unhelped, piece.notes, piece.chord_at(note.start), voices) is none { return none }
+  }
+
+  alone = piece.notes.map(note => Size(if note.is_optional { 0 } else { minimum }))
+  counts = Coverage { minimum, voices, alone, short_required: [], short_optional: [], helped: [] }
+  assigned = suggest(piece, unhelped, counts)
+  if assigned.all(singers => singers.size == minimum) { assigned } else { none }
+}
+
+// Returns a note, those that overlap it and share its section or a singer, theirs, and so on, in
+// order. Who sings these makes no difference to any other note.
+fn entangled_with(first: Size, piece: Score, choir: Choir) -> List<Size> {
+  var found = Set.of([first]), unvisited: List<Size> = [first]
+  while unvisited.pop() is some(index) {
+    note = piece.notes[index]
+    able = able_singers(choir, note)
+    for other in piece.overlapping(note) {
+      if found.has(other) { continue }
+      rival = piece.notes[other]
+      if rival.section.key == note.section.key
+          or able.any(singer => can_sing(choir.singers[singer], rival)) {
+        found.add(other)
+        unvisited.push(other)
+      }
+    }
+  }
+
+  found.keys().sorted()
 }
 
 // One singer's way through a passage. Notes go by their positions in the passage from here on.

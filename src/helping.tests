@@ -26,6 +26,24 @@ test "a section regroups before it asks for help" {
   expect suggested("S: [E5~ C5?] [E5 C4?]", choir) == ["Bea", "Ann", "Ann"]
 }
 
+test "a section regroups even if help is needed elsewhere, then or later" {
+  sopranos = "Ann,Soprano,Eb4,F#4, Bea,Soprano,E4,Ab4, Cat,Soprano,D4,F#4, Dee,Soprano,F4,Bb4,"
+  music = """
+    part S2: Soprano, treble
+    part S3: Soprano, treble
+    S: [F#4 E4?]:4 C5
+    S2: Ab4 F4:2 E4 r
+    S3: F#4?:2 F#4:2 r
+    T: C3:5
+    """
+  expect suggested(music, "{sopranos} Fay,Alto,F3,D5,Soprano Ned,Bass,E2,C4,Tenor")
+    == ["Dee", "Cat", "Bea", "Ann", "Ned", "Bea", "Ann", "Bea", "Fay"]
+}
+
+test "an optional note can have a helper, however large the minimum is" {
+  expect suggested("T: C4?", "Fay,Alto,F3,D5,Tenor", Int.max_value()) == ["Fay"]
+}
+
 test "a helper can save a trade" {
   choir = "Ann,Soprano,D4,A5, Bea,Soprano,C4,F5, Fay,Alto,C4,C4,Soprano"
   expect suggested("S: [E5~ A5] [E5 C4]", choir) == ["Bea", "Ann", "Fay"]
