@@ -22,7 +22,8 @@
   enough voices at every moment that it sounds. A required note gets a caution wherever no way was
   found to keep the same singers on it. An optional note gets none, though `--assign` shows it as
   left open.
-- A caution never fails a piece, and may now and then be needless.
+- A caution never fails a piece, and may now and then be needless. `--assign` searches further, so
+  it could clear one.
 - A singer may help even while her own section sings, and someone else may fill in for her there.
 - Required notes are counted first with no help. Help then raises the short ones, and lowers none,
   not even a short note to cover another. Optional notes are counted last, with helpers from the

@@ -229,9 +229,17 @@ that's refused for a fault of its own. It's only tested that such a roster stops
 just left out.
 
 Only tested: the rest of the report's text, including the heading, the beats, the counts and reasons
-in each row and the number of measures in the last line; and the cautions and suggested singers.
-Those last two come from a limited search, so a section with few singers to spare can get needless
-cautions, or be given a helper whom it doesn't need. REVIEWS.md has an example of each.
+in each row and the number of measures in the last line.
+
+### Cautions and suggested singers
+
+Proved: when singers are chosen, no required note is left below its count while a singer of its
+section could take it and is free for its whole length.
+
+Only tested: how those choices are printed, and all else about them, including that they can be
+sung and the rules for optional notes and helpers. They come from a limited search, so a section
+with few singers to spare can now and then get a needless caution, or a helper where the search
+missed a way to do without.
 
 ### How it's tested
 
@@ -239,9 +247,10 @@ Besides fixed examples, the tests draw pieces and choirs at random, with several
 measures, ties, helpers and unavailable singers. They write those out as files, run the command on
 them, and compare its tables, last line and exit code with a separate, plain checker. They also
 check that the suggestions can be sung, with nobody on two notes at once in any sections, that they
-put nobody on an optional note whom the required notes could use, and that no helper has a free
-singer's place. Drawn guests have to give the same report as one roster with each person's row
-retyped, apart from their lines in the heading.
+put nobody on an optional note whom the required notes could use, and that no helper or gap has a
+free singer's place. Drawn guests have to give the same report as one roster with each person's row
+retyped, apart from their lines in the heading. Tight passages, drawn around a known answer, are
+checked for needless cautions and helpers.
 
 The proofs don't rule out a crash. Indexes and sums that aren't proved safe are checked as the
 program runs, and a failed check exits with 101 and no verdict.

@@ -1,5 +1,8 @@
 # Reviews
 
+Bugs 1 to 4 below have since been fixed. So have two of the points for the owner: a roster's row that
+begins with `//` or `#` is refused, and a name in two rosters is shown as one person.
+
 ## 2027-01-06, after guests were added (a35c6d8)
 
 Two bugs, in the suggestions and the cautions. I found no wrong verdict or count, and no crash.
