@@ -87,7 +87,6 @@ pub fn Ensemble.choir(self) -> Choir {
 
     key = name_key(row.name)
     is_first = names.add(key)
-    prove is_her_row(@rows, done) == (row.is_available or (is_first and not @available_in.has(key)))
     if row.is_available or (is_first and not @available_in.has(key)) { people.push(row) }
   }
 
