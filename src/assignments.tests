@@ -1,21 +1,24 @@
 import ./coverage { Minimum, assess }
 import ./planted { draw_planted }
 import ./samples { SmallChoir, SmallMinimum, SmallNote, SmallScore }
-import ./samples { choir_of, each_layout, small_choir, small_score, soprano_lines, sopranos }
+import ./samples { choir_of, each_layout, score_of, small_choir, small_score }
 
-fn suggested(lines: Str, ranges: Str, minimum: Minimum = 1) -> List<Text> {
-  piece = soprano_lines(lines)
-  choir = sopranos(ranges)
+// Returns each note's singers by name. The notes are in the order that they start.
+pub fn suggested(lines: Str, singers: Str, minimum: Minimum = 1) -> List<Text> {
+  piece = score_of(lines)
+  choir = choir_of(singers)
   suggest(piece, choir, assess(piece, choir, minimum))
-    .map(numbers => numbers.map(number => choir.singers[number].name).join(" "))
+    .map(numbers => numbers.map(number => choir.singers[number].name).sorted().join(" "))
 }
 
 test "an earlier choice is revised to free a singer from a held note" {
-  expect suggested("E5:2 | C5 C4", "Ann,C4,A5 Bea,D4,F5") == ["Bea", "Ann", "Ann"]
+  expect suggested("S1: E5:2 | S2: C5 C4", "Ann,Soprano,C4,A5 Bea,Soprano,D4,F5")
+    == ["Bea", "Ann", "Ann"]
 }
 
 test "a held note is left open if nobody can stay on it" {
-  expect suggested("E5:2 | A5 C4", "Ann,D4,A5 Bea,C4,F5") == ["", "Ann", "Bea"]
+  expect suggested("S1: E5:2 | S2: A5 C4", "Ann,Soprano,D4,A5 Bea,Soprano,C4,F5")
+    == ["", "Ann", "Bea"]
 }
 
 test "a suggestion can be sung" (
@@ -54,36 +57,44 @@ test "chords in one rhythm get all of their voices" (
 }
 
 test "an optional note gets nobody at a required note's expense" {
-  expect suggested("E5:2 | A5 C4?", "Ann,D4,A5 Bea,C4,F5") == ["Bea", "Ann", ""]
+  expect suggested("S1: E5:2 | S2: A5 C4?", "Ann,Soprano,D4,A5 Bea,Soprano,C4,F5")
+    == ["Bea", "Ann", ""]
 }
 
 test "the one singer who reaches a short note isn't suggested for an optional one" {
-  expect suggested("[G5 E5~] [E5 C4?]", "Ann,C4,A5 Bea,C4,D5") == ["Ann", "", "Bea"]
-  expect suggested("[C4 D4~] [D4 C5?]", "Ann,C4,D5 Bea,G4,A5") == ["Ann", "", "Bea"]
+  expect suggested("S: [G5 E5~] [E5 C4?]", "Ann,Soprano,C4,A5 Bea,Soprano,C4,D5")
+    == ["Ann", "", "Bea"]
+  expect suggested("S: [C4 D4~] [D4 C5?]", "Ann,Soprano,C4,D5 Bea,Soprano,G4,A5")
+    == ["Ann", "", "Bea"]
 }
 
 test "a singer isn't spare if a trade would let the required notes use her" {
   // Bea can't reach the E5, but on the C5 she'd free Ann for it. Cat is no help.
-  expect suggested("G5 C5 | E5:2 | r C4?", "Ann,C5,A5 Bea,C4,C5 Cat,C4,C4")[3] == "Cat"
-  expect suggested("G5 C5 | E5:2 | r C4?", "Ann,C5,A5 Bea,C4,C5")[3] == ""
+  music = "S1: G5 C5 | S2: E5:2 | S3: r C4?"
+  expect suggested(music, "Ann,Soprano,C5,A5 Bea,Soprano,C4,C5 Cat,Soprano,C4,C4")[3] == "Cat"
+  expect suggested(music, "Ann,Soprano,C5,A5 Bea,Soprano,C4,C5")[3] == ""
 }
 
 test "optional notes share those who can be spared, and don't take them all" {
   // The E5 needs one of Ann and Bea, and only Ann can sing the C6.
-  music = "[G5 F5] r | E5:2 | r [C5? C6?]"
-  ranges = each("Ann,C5,C6 Bea,C5,A5 Cat,C5,C5", "Cat,C5,C5 Bea,C5,A5 Ann,C5,C6")
-  expect suggested(music, ranges)[2..] == ["", "Cat", "Ann"]
+  music = "S1: [G5 F5] r | S2: E5:2 | S3: r [C5? C6?]"
+  choir = each(
+    "Ann,Soprano,C5,C6 Bea,Soprano,C5,A5 Cat,Soprano,C5,C5",
+    "Cat,Soprano,C5,C5 Bea,Soprano,C5,A5 Ann,Soprano,C5,C6",
+  )
+  expect suggested(music, choir)[2..] == ["", "Cat", "Ann"]
 }
 
 test "later groups get those who are free for them, even while a covered note is open" {
-  ranges = "Ann,D4,A5 Bea,C4,F5 Cat,C7,C7"
-  expect suggested("E5:2 | A5 C4 | C7?:2", ranges) == ["", "Ann", "Cat", "Bea"]
-  expect suggested("E5:2 | A5 r | C7?:2", ranges) == ["Bea", "Ann", "Cat"]
+  choir = "Ann,Soprano,D4,A5 Bea,Soprano,C4,F5 Cat,Soprano,C7,C7"
+  expect suggested("S1: E5:2 | S2: A5 C4 | S3: C7?:2", choir) == ["", "Ann", "Cat", "Bea"]
+  expect suggested("S1: E5:2 | S2: A5 r | S3: C7?:2", choir) == ["Bea", "Ann", "Cat"]
 }
 
 test "finds the one answer to a long chain of suspensions" {
   chain = " E5:2".repeat(20)
-  expect suggested("{chain} C4:2 r | r{chain} E5:2", "Ann,D4,A5 Bea,C4,F5").join(" ")
+  music = "S1:{chain} C4:2 r | S2: r{chain} E5:2"
+  expect suggested(music, "Ann,Soprano,D4,A5 Bea,Soprano,C4,F5").join(" ")
     == "Bea Ann ".repeat(21).trim()
 }
 
@@ -94,7 +105,7 @@ fn unfilled_notes(piece: Score, choir: Choir, minimum: Minimum) -> Int {
 // The search may miss an answer now and then, so the next two tests have fixed seeds.
 test "a tight passage is filled whatever the roster's order, and whoever is borrowed" {
   piece =
-    soprano_lines("r {"Eb4:2 F5:2 D4:2 A4:2 ".repeat(12)} | {"Eb4:4 E5:2 Eb4:2 ".repeat(12)} r")
+    score_of("S1: r {"Eb4:2 F5:2 D4:2 A4:2 ".repeat(12)} | S2: {"Eb4:4 E5:2 Eb4:2 ".repeat(12)} r")
   var ranges = "Eb4,F5 E4,Ab5 C#4,E5 D4,E5 C#4,G5 D4,F5 D4,Eb5".words().list()
   var rng = random.new(1)
   borrowed = each(0..=7)

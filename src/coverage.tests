@@ -1,73 +1,72 @@
 import ./samples { SmallChoir, SmallMinimum, SmallNote, SmallScore, SmallSinger }
-import ./samples {
-  choir_of, each_layout, score_of, small_choir, small_score, soprano_lines, sopranos,
-}
+import ./samples { choir_of, each_layout, score_of, small_choir, small_score }
 
-fn counted(lines: Str, ranges: Str, minimum: Minimum) -> List<Size> {
-  assess(soprano_lines(lines), sopranos(ranges), minimum).voices
+fn counted(lines: Str, singers: Str, minimum: Minimum) -> List<Size> {
+  assess(score_of(lines), choir_of(singers), minimum).voices
 }
 
 test "a held note keeps its singer until it ends, and no longer" {
-  expect counted("E5:2 r | r C5 C5", "Ann,C4,A5", 1) == [1, 0, 1]
-  expect counted("E5:1/3 E5:1/3 E5:1/3 r | r C5", "Ann,C4,A5", 1) == [1, 1, 1, 1]
+  expect counted("S1: E5:2 r | S2: r C5 C5", "Ann,Soprano,C4,A5", 1) == [1, 0, 1]
+  expect counted("S1: E5:1/3 E5:1/3 E5:1/3 r | S2: r C5", "Ann,Soprano,C4,A5", 1) == [1, 1, 1, 1]
 }
 
 test "two parts in unison each need their own singers" {
-  expect counted("C5 | C5", "Ann,C4,A5", 1) == [1, 0]
+  expect counted("S1: C5 | S2: C5", "Ann,Soprano,C4,A5", 1) == [1, 0]
 }
 
 test "a note that can't be covered doesn't spoil one that can" {
-  expect counted("[A5 C5]", "Ann,C4,A5 Bea,C4,F5", 2) == [0, 2]
+  expect counted("S: [A5 C5]", "Ann,Soprano,C4,A5 Bea,Soprano,C4,F5", 2) == [0, 2]
 }
 
 test "of two notes that compete, the one that starts first is covered, then the one written first" {
-  expect counted("r C5 | E5:2", "Ann,C4,A5", 1) == [1, 0]
-  expect counted(each("[C5 E5]", "[E5 C5]", "[C5? E5?]", "E5 | C5:1"), "Ann,C4,A5", 1) == [1, 0]
+  expect counted("S1: r C5 | S2: E5:2", "Ann,Soprano,C4,A5", 1) == [1, 0]
+  together = each("S: [C5 E5]", "S: [E5 C5]", "S: [C5? E5?]", "S1: E5 | S2: C5:1")
+  expect counted(together, "Ann,Soprano,C4,A5", 1) == [1, 0]
 
   // A note that has lost to an earlier one doesn't stand in the way of a later one.
-  expect counted("C5:2 C5:2 | r E5:2 r", "Ann,C4,A5", 1) == [1, 0, 1]
+  expect counted("S1: C5:2 C5:2 | S2: r E5:2 r", "Ann,Soprano,C4,A5", 1) == [1, 0, 1]
 }
 
 test "an optional note gives way to a required one that starts later or is short anyway" {
-  expect counted("E5?:2 | r C5", "Ann,C4,A5", 1) == [0, 1]
-  expect counted("[C5? A5]", "Ann,C4,A5 Bea,C4,F5", 2) == [1, 1]
-  expect counted("C5:2 r | r C5:2 | r:2 C5?", "Ann,C5,C5", 1) == [1, 0, 0]
+  expect counted("S1: E5?:2 | S2: r C5", "Ann,Soprano,C4,A5", 1) == [0, 1]
+  expect counted("S: [C5? A5]", "Ann,Soprano,C4,A5 Bea,Soprano,C4,F5", 2) == [1, 1]
+  expect counted("S1: C5:2 r | S2: r C5:2 | S3: r:2 C5?", "Ann,Soprano,C5,C5", 1) == [1, 0, 0]
 }
 
 test "the required notes are rearranged to cover an optional one" {
-  expect counted("[E5 C4?]", "Ann,C4,F5 Bea,E4,A5", 1) == [1, 1]
+  expect counted("S: [E5 C4?]", "Ann,Soprano,C4,F5 Bea,Soprano,E4,A5", 1) == [1, 1]
 }
 
 test "a minimum can be far more than the choir" {
-  expect counted("C5", "Ann,C4,A5 Bea,C4,F5", Int.max_value()) == [2]
+  expect counted("S: C5", "Ann,Soprano,C4,A5 Bea,Soprano,C4,F5", Int.max_value()) == [2]
 }
 
 // Returns the counts with no help, and then the final ones.
-fn helped(lines: Str, rows: Str, minimum: Minimum) -> Text {
-  counts = assess(score_of(lines), choir_of(rows), minimum)
+fn helped(lines: Str, singers: Str, minimum: Minimum) -> Text {
+  counts = assess(score_of(lines), choir_of(singers), minimum)
   "{counts.alone.map(count => "{count}").join(" ")} -> {counts.voices.map(count => "{count}").join(" ")}"
 }
 
 test "a helper's own section comes first, even if it's later or short" {
-  choir = "Fay,Alto,F3,D5,Tenor Hal,Tenor,C3,G4,"
+  choir = "Fay,Alto,F3,D5,Tenor Hal,Tenor,C3,G4"
   expect helped("T: A4:2 A4:2 | A: r E4 r:2", choir, 1) == "0 1 0 -> 0 1 1"
   expect helped("T: C4 | A: E4", choir, 2) == "1 1 -> 1 1"
 }
 
 test "help lowers no count within a section either" {
   // The A4 could be covered, but only by taking Hal from the G3.
-  choir = "Fay,Alto,A4,D5,Tenor Hal,Tenor,C3,A4,"
+  choir = "Fay,Alto,A4,D5,Tenor Hal,Tenor,C3,A4"
   expect helped("T: [G3 A4]", choir, 2) == "1 0 -> 1 1"
 }
 
 test "help covers what it can in order, and then the rest get what's left" {
-  choir = "Fay,Alto,F3,D5,Tenor Gia,Alto,F3,D5,Tenor Ida,Alto,F3,D5,Tenor Hal,Tenor,C3,C3,"
+  choir = "Fay,Alto,F3,D5,Tenor Gia,Alto,F3,D5,Tenor Ida,Alto,F3,D5,Tenor Hal,Tenor,C3,C3"
   expect helped("T: [G4 A4 B4]", choir, 2) == "0 0 0 -> 2 1 0"
-  expect helped("T: [G4 A4 F3]", choir + " Ian,Tenor,F3,F3,", 2) == "0 0 1 -> 2 0 2"
+  expect helped("T: [G4 A4 F3]", choir + " Ian,Tenor,F3,F3", 2) == "0 0 1 -> 2 0 2"
 }
 
 test "an optional note may have helpers, and gives way to any section's required notes" {
-  choir = "Fay,Alto,F3,D5,Tenor Hal,Tenor,C3,G4,"
+  choir = "Fay,Alto,F3,D5,Tenor Hal,Tenor,C3,G4"
   expect helped("A: E4? r | T: A4 A4?", choir, 1) == "0 0 0 -> 0 1 1"
 
   // The held A4 is short whatever happens, but could use Fay on its second beat.

@@ -1,12 +1,13 @@
 import ./roster { parse }
+import ./samples { header }
 
 // Joins the files 1.csv, 2.csv and so on, each given as text such as "Ann,Alto,yes/Bea,Bass,no".
 // Returns everyone's names, or else the refusal.
 fn joined(files: [Text]) -> Text {
   var everyone = Ensemble()
   for index, file in files {
-    rows = file.split('/').map(row => "{row},C4,C5\n")
-    choir = parse("name,section,available,lowest,highest\n" + rows.join(""))
+    rows = file.split('/').map(row => row.replace(",yes", ",C4,C5,yes").replace(",no", ",C4,C5,no"))
+    choir = parse(header + rows.join("\n"))
     everyone.add(Roster { file_name: "{index + 1}.csv", singers: choir.singers }) catch e {
       return "{e}"
     }

@@ -1,18 +1,11 @@
-import ./coverage { Minimum, assess }
+import ./assignments { suggest, suggested }
+import ./coverage { assess }
 import ./planted { draw_planted }
 import ./samples { SmallChoir, SmallMinimum, SmallScore }
-import ./samples { choir_of, score_of, small_choir, small_score }
-
-// The notes are in the order that they start.
-fn suggested(lines: Str, rows: Str, minimum: Minimum = 1) -> List<Text> {
-  piece = score_of(lines)
-  choir = choir_of(rows)
-  assignments.suggest(piece, choir, assess(piece, choir, minimum))
-    .map(numbers => numbers.map(number => choir.singers[number].name).sorted().join(" "))
-}
+import ./samples { small_choir, small_score }
 
 test "a helper isn't suggested while she's holding a note of her own section" {
-  choir = "Fay,Alto,F3,C5,Tenor Gia,Alto,G3,D5, Hal,Tenor,C3,G4,"
+  choir = "Fay,Alto,F3,C5,Tenor Gia,Alto,G3,D5 Hal,Tenor,C3,G4"
   expect suggested("A: E4:2 | T: C4 A4", choir) == ["Gia", "Hal", "Fay"]
 }
 
@@ -22,20 +15,13 @@ test "two sections don't swap singers if each can manage alone" {
 }
 
 test "a section regroups before it asks for help" {
-  choir = "Ann,Soprano,C4,F5, Bea,Soprano,D4,A5, Fay,Alto,F3,D5,Soprano"
+  choir = "Ann,Soprano,C4,F5 Bea,Soprano,D4,A5 Fay,Alto,F3,D5,Soprano"
   expect suggested("S: [E5~ C5?] [E5 C4?]", choir) == ["Bea", "Ann", "Ann"]
 }
 
 test "a section regroups even if help is needed elsewhere, then or later" {
-  sopranos = "Ann,Soprano,Eb4,F#4, Bea,Soprano,E4,Ab4, Cat,Soprano,D4,F#4, Dee,Soprano,F4,Bb4,"
-  music = """
-    part S2: Soprano, treble
-    part S3: Soprano, treble
-    S: [F#4 E4?]:4 C5
-    S2: Ab4 F4:2 E4 r
-    S3: F#4?:2 F#4:2 r
-    T: C3:5
-    """
+  sopranos = "Ann,Soprano,Eb4,F#4 Bea,Soprano,E4,Ab4 Cat,Soprano,D4,F#4 Dee,Soprano,F4,Bb4"
+  music = "S1: [F#4 E4?]:4 C5 | S2: Ab4 F4:2 E4 r | S3: F#4?:2 F#4:2 r | T: C3:5"
   expect suggested(music, "{sopranos} Fay,Alto,F3,D5,Soprano Ned,Bass,E2,C4,Tenor")
     == ["Dee", "Cat", "Bea", "Ann", "Ned", "Bea", "Ann", "Bea", "Fay"]
 }
@@ -45,7 +31,7 @@ test "an optional note can have a helper, however large the minimum is" {
 }
 
 test "a helper can save a trade" {
-  choir = "Ann,Soprano,D4,A5, Bea,Soprano,C4,F5, Fay,Alto,C4,C4,Soprano"
+  choir = "Ann,Soprano,D4,A5 Bea,Soprano,C4,F5 Fay,Alto,C4,C4,Soprano"
   expect suggested("S: [E5~ A5] [E5 C4]", choir) == ["Bea", "Ann", "Fay"]
 }
 
@@ -56,7 +42,7 @@ test "a trade across sections leaves the held note open, whichever section has i
 }
 
 test "an open note doesn't keep an optional one from a singer who's of no use to it" {
-  choir = "Fay,Alto,F3,E4,Tenor Gia,Alto,C4,D5,Tenor Ida,Alto,C5,C5, Ann,Soprano,C6,C6,Alto"
+  choir = "Fay,Alto,F3,E4,Tenor Gia,Alto,C4,D5,Tenor Ida,Alto,C5,C5 Ann,Soprano,C6,C6,Alto"
   expect suggested("T: D4:2 D4? | A: [F3 C5?] A4 r | S: C6?:3", choir)
     == ["", "Fay", "Ida", "Ann", "Gia", "Fay"]
 }
@@ -77,12 +63,12 @@ test "no helper is named if the same counts can be filled without help" (
   choir = small_choir(people)
   counts = assess(piece, choir, minimum)
   unhelped = choir.without_help()
-  own = assignments.suggest(piece, unhelped, assess(piece, unhelped, minimum))
+  own = suggest(piece, unhelped, assess(piece, unhelped, minimum))
   if own.map(numbers => numbers.size) != counts.voices { return }
 
   // An optional note can't keep its own singer if another section's short note could use her.
   if not counts.passes() and piece.notes.any(note => note.is_optional) { return }
-  for index, numbers in assignments.suggest(piece, choir, counts) {
+  for index, numbers in suggest(piece, choir, counts) {
     expect numbers.size == counts.voices[index]
     expect numbers.all(number => choir.singers[number].is_in(piece.notes[index].section))
   }
@@ -94,11 +80,11 @@ test "no helper is named in a tight passage that's filled when nobody helps" (se
     drawn = draw_planted(edit rng, parts, repeats: 3, with_optional: true)
     choir = drawn.choir(borrowed: 0, others: "Fay,Alto,F3,D5,Soprano")
     unhelped = choir.without_help()
-    own = assignments.suggest(drawn.piece, unhelped, assess(drawn.piece, unhelped, drawn.minimum))
+    own = suggest(drawn.piece, unhelped, assess(drawn.piece, unhelped, drawn.minimum))
     if own.any(numbers => numbers.size < drawn.minimum) { continue }
 
     counts = assess(drawn.piece, choir, drawn.minimum)
-    for numbers in assignments.suggest(drawn.piece, choir, counts) {
+    for numbers in suggest(drawn.piece, choir, counts) {
       expect numbers.size == drawn.minimum
       expect numbers.all(number => choir.singers[number].name != "Fay")
     }

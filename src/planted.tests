@@ -1,7 +1,8 @@
 // Draws tight pieces around a known answer, in which nobody has to trade places.
+// Some tests name seeds for the pieces that they draw, so the order of the draws has to stay.
 import random { Rng }
 import ./coverage { Minimum }
-import ./samples { choir_of, soprano_lines }
+import ./samples { choir_of, score_of }
 import ./score { Score }
 import ./singers { Choir }
 
@@ -39,11 +40,11 @@ pub fn draw_planted(edit rng: Rng, parts: Int, repeats: Int, with_optional: Bool
     }
 
     music = phrase.repeat(repeats)
-    lines.push(if number % 2 == 0 { "r{music}" } else { "{music} r" })
+    lines.push("S{number + 1}:" + if number % 2 == 0 { " r{music}" } else { "{music} r" })
   }
 
   rng.shuffle(edit ranges)
-  Planted { piece: soprano_lines(lines.join("|")), minimum, ranges }
+  Planted { piece: score_of(lines.join("|")), minimum, ranges }
 }
 
 // The first `borrowed` singers are altos who help. `others` has more rows, as for `choir_of`.

@@ -1,7 +1,6 @@
 import random
 import ./drawn { DrawnSinger, draw_roster }
-
-const header = "name,section,lowest,highest,available\n"
+import ./samples { header, helps_header }
 
 fn refusal(text: Str) -> Text {
   _ = parse(text) catch e { return "{e}" }
@@ -109,8 +108,6 @@ test "a roster needs its columns and a singer" {
   expect refusal(header + " \n,,\n") == "the roster has no singers"
 }
 
-const helps_header = "name,section,lowest,highest,available, Helps\n"
-
 test "helps names other sections, once each and as they were typed" {
   (cell, names) = each<(Text, Text)>(
     ("", ""),
@@ -119,7 +116,7 @@ test "helps names other sections, once each and as they were typed" {
     ("ALTO", ""),
     ("tenor+Al\u{ad}to+\u{a0}TENOR+Boys’+boys'", "tenor/Boys’"),
   )
-  singer = parse(helps_header + "Fay,Alto,F3,D5,yes,{cell}").singers[0]
+  singer = parse(helps_header.replace("helps", " Helps") + "Fay,Alto,F3,D5,yes,{cell}").singers[0]
   expect singer.helps.map(section => section.name).join("/") == names
 }
 
@@ -130,7 +127,7 @@ test "an empty name under helps is refused, with its line" {
 }
 
 test "there's at most one helps column" {
-  expect refusal("helps," + helps_header + ",Fay,Alto,F3,D5,yes,")
+  expect refusal("Helps," + helps_header + ",Fay,Alto,F3,D5,yes,")
     == `there's more than one "helps" column`
 }
 

@@ -5,35 +5,37 @@ import ./roster
 import ./score { Note, Score }
 import ./singers { Choir, Section, Singer }
 
-// Makes available sopranos from text such as "Ann,C4,A5 Bea,C4,F5".
-pub fn sopranos(ranges: Str) -> Choir {
-  rows = ranges.words().map(range => "{range},Soprano,yes\n")
-  roster.parse("name,lowest,highest,section,available\n" + rows.join(""))
+pub const header = "name,section,lowest,highest,available\n"
+pub const helps_header = "name,section,lowest,highest,available,helps\n"
+
+// Writes a roster of available singers from text such as "Fay,Alto,F3,D5,Tenor Hal,Tenor,C3,G4".
+// A fifth cell has the sections that she helps.
+pub fn roster_text(singers: Str) -> Text {
+  rows = singers.words().map(singer => {
+    cells = singer.split(',').list()
+    "{cells[..4].join(",")},yes,{cells[4..].join(",")}\n"
+  })
+
+  helps_header + rows.join("")
 }
 
-// Makes one measure, with a soprano part for each piece of text such as "E5:2 | C5 B4".
-pub fn soprano_lines(lines: Str) -> Score {
+pub fn choir_of(singers: Str) -> Choir { roster.parse(roster_text(singers)) }
+
+// Writes one measure from text such as "S1: E5:2 | S2: C5 B4 | T: C4 r". A part's first letter
+// gives its section, and every part sounds as it's written.
+pub fn score_text(lines: Str) -> Text {
   var text = "measure 1\n"
-  for index, music in lines.split('|').list() {
-    text += "part S{index + 1}: Soprano, treble\nS{index + 1}: {music}\n"
+  for line in lines.split('|') {
+    name = line.cut(':').0.trim()
+    section = ["Soprano", "Alto", "Tenor"].first_where(each => each[0] == name[0])
+      else panic("a part's name begins with S, A or T")
+    text += "part {name}: {section}, treble\n{line}\n"
   }
 
-  notation.parse(text)
+  text
 }
 
-// Makes available singers from text such as "Fay,Alto,F3,D5,Tenor Hal,Tenor,C3,G4,".
-pub fn choir_of(rows: Str) -> Choir {
-  roster.parse(
-    "name,section,lowest,highest,helps,available\n"
-      + rows.words().map(row => "{row},yes\n").join("")
-  )
-}
-
-// Makes one measure from text such as "A: E4 r | T: C4:2". Every part sounds as it's written.
-pub fn score_of(lines: Str) -> Score {
-  parts = "part S: Soprano, treble\npart A: Alto, treble\npart T: Tenor, treble\n"
-  notation.parse(parts + "measure 1\n" + lines.replace("|", "\n"))
-}
+pub fn score_of(lines: Str) -> Score { notation.parse(score_text(lines)) }
 
 // Generated music has few pitches and beats, so that its notes often compete for singers.
 pub type Step = Int where 0 <= it <= 3
