@@ -2,12 +2,36 @@
 import random
 import server/scenarios { CommandResult, run_command, start_command, write_file }
 import ./checker { Drawn, cautions_title, draw_input, plain_text, table_rows }
-import ./drawn { DrawnSinger, draw_roster, draw_score }
 import ./model
-import ./samples { SmallMinimum }
+import ./samples { SmallMinimum, header }
 
-const hymn: [u8] = embed "../examples/evening-hymn.score"
-const choir_csv: [u8] = embed "../examples/choir.csv"
+const hymn: Str = embed "../examples/evening-hymn.score"
+const choir_csv: Str = embed "../examples/choir.csv"
+
+// The files on the machine: piece.score and choir.csv, which are the examples unless they're given,
+// and any others, by name.
+pub data Files { score: Text = hymn, roster: Text = choir_csv, others: List<(Text, Text)> = [] }
+
+fn Files.on_machine(self, scene: fn()) {
+  scenarios.run(main, autostart: false, () => {
+    write_file("piece.score", @score)
+    write_file("choir.csv", @roster)
+    for (name, text) in @others { write_file(name, text) }
+    scene()
+  })
+}
+
+// Runs the command with just these arguments.
+pub fn Files.run(self, arguments: Str) -> CommandResult {
+  var ran = CommandResult {}
+  @on_machine(() => { ran = run_command(arguments) })
+  ran
+}
+
+// Runs the command on the score and the roster.
+pub fn Files.check(self, options: Str = "") -> CommandResult {
+  @run("piece.score choir.csv {options}")
+}
 
 fn with_tool(scene: fn()) {
   scenarios.run(main, autostart: false, () => {
@@ -696,121 +720,6 @@ test "an unavailable singer is no help, but her misspelling is pointed out once"
   })
 }
 
-const header = "name,section,lowest,highest,available\n"
-
-test "a guest counts in her section, and not as a helper" with scenarios {
-  stdout = """
-    Each note needs 2 voices.
-    Guests from youth.csv: 1 of 1 available.
-      Tenor: 2 of 2 available
-
-    PASS: every required note has enough voices.
-
-    """
-  with_tool(() => {
-    write_file("piece.score", "part T: Tenor, treble8vb\nmeasure 1\nT: C5 G5\n")
-    write_file("choir.csv", header + "Hal,Tenor,C3,G4,yes\n")
-    write_file("youth.csv", header + "Jon,Tenor,D3,A4,yes\n")
-    expect run_command("piece.score choir.csv -m 2 --guests youth.csv")
-      == CommandResult { exit_code: 0, stdout }
-  })
-}
-
-test "a guest roster has its own columns and separator, and shows in the reasons" with scenarios {
-  stdout = """
-    Gloria
-    Each note needs 2 voices.
-    Guests from youth.csv: 2 of 3 available.
-      Tenor: 3 of 4 available
-
-    Required notes that lack voices:
-      Measure 1  beat 2  T  A4 (written A5)  1 of 2  1 in range; unavailable: Kit
-
-    FAIL: too few voices for 1 required note in 1 measure.
-
-    """
-  with_tool(() => {
-    write_file("piece.score", "title Gloria\npart T: Tenor, treble8vb\nmeasure 1\nT: C5 A5\n")
-    write_file("choir.csv", header + "Hal,Tenor,C3,G4,yes\n")
-    write_file(
-      "youth.csv",
-      """
-        Available;Highest;Lowest;Name;School;Section
-        yes;A4;D3;Jon;North;TENOR
-        no;B4;E3;Kit;North;tenor
-        yes;F4;C3;Leo;South;Tenor
-
-        """,
-    )
-    expect run_command("piece.score choir.csv -m 2 --guests youth.csv")
-      == CommandResult { exit_code: 1, stdout }
-  })
-}
-
-test "guest rosters are listed in the order given, and guests are suggested unmarked"
-    with scenarios {
-  stdout = """
-    Each note needs 1 voice.
-    Guests from youth.csv: 1 of 1 available.
-    Guests from lists/chapel.csv: 1 of 2 available.
-      Alto: 1 of 1 available
-      Tenor: 2 of 2 available
-      Bass: 0 of 1 available, but the score has no notes for this section
-
-    Suggested singers:
-      Measure 1  beat 1  A  E4               Mae
-                 beat 1  T  A4 (written A5)  Jon
-                 beat 1  T  C3 (written C4)  Hal
-
-    PASS: every required note has enough voices.
-
-    """
-  with_tool(() => {
-    write_file(
-      "piece.score",
-      "part A: Alto, treble\npart T: Tenor, treble8vb\nmeasure 1\nA: E4\nT: [A5 C4]\n",
-    )
-    write_file("choir.csv", header + "Hal,Tenor,C3,G4,yes\n")
-    write_file("youth.csv", header + "Jon,Tenor,D3,A4,yes\n")
-    write_file("lists/chapel.csv", header + "Mae,Alto,G3,D5,yes\nNed,Bass,E2,C4,no\n")
-    expect run_command(
-      "--guests youth.csv piece.score choir.csv --assign --guests lists/chapel.csv"
-    ) == CommandResult { exit_code: 0, stdout }
-  })
-}
-
-test "a guest can help another section" with scenarios {
-  stdout = """
-    Each note needs 1 voice.
-    Guests from chapel.csv: 1 of 1 available.
-      Alto: 2 of 2 available
-      Tenor: 1 of 1 available; 1 can help
-
-    Suggested singers:
-      Measure 1  beat 1  A  E4               Eve
-                 beat 1  T  A4 (written A5)  Mae (Alto)
-
-    Required notes that need help:
-      Measure 1  beat 1  T  A4 (written A5)  0 alone, 1 with help
-
-    PASS: every required note has enough voices, 1 of them with help.
-
-    """
-  with_tool(() => {
-    write_file(
-      "piece.score",
-      "part A: Alto, treble\npart T: Tenor, treble8vb\nmeasure 1\nA: E4\nT: A5\n",
-    )
-    write_file("choir.csv", header + "Eve,Alto,G3,D5,yes\nHal,Tenor,C3,G4,yes\n")
-    write_file(
-      "chapel.csv",
-      "name,section,lowest,highest,available,helps\nMae,Alto,F3,C5,yes,Tenor\n",
-    )
-    expect run_command("piece.score choir.csv --guests chapel.csv --assign")
-      == CommandResult { exit_code: 0, stdout }
-  })
-}
-
 test "the first fault is reported: the score's, my roster's, then the guests' in order"
     with scenarios {
   maybe = `youth.csv: line 3: "available" has to be yes or no, not "maybe"`
@@ -832,77 +741,6 @@ test "the first fault is reported: the score's, my roster's, then the guests' in
     write_file("nobody.csv", header)
     expect run_command(arguments)
       == CommandResult { exit_code: 2, stderr: "rangecheck: {message}\n" }
-  })
-}
-
-test "a singer who's available in two rosters is refused, under the later one" with scenarios {
-  (options, repeat) = each(
-    ("--guests chapel", "chapel: HAL is listed twice, here and in mine"),
-    ("--guests chapel --guests lost", "chapel: HAL is listed twice, here and in mine"),
-    ("--guests mine", "mine: Hal is listed twice, here and in mine"),
-    ("--guests youth --guests ./youth", "./youth: Jon is listed twice, here and in youth"),
-  )
-  stderr = "rangecheck: {repeat}; if these are two people, give them different names; "
-    + "if it's one person, mark her available in just one file\n"
-  with_tool(() => {
-    write_file("score", "part T: Tenor, treble8vb\nmeasure 1\nT: [C5 E5]\n")
-    write_file("mine", header + "Hal,Tenor,C3,G4,yes\n")
-    write_file("youth", header + "Jon,Tenor,D3,A4,yes\n")
-    write_file("chapel", header + "HAL,Tenor,D3,A4,yes\n")
-    expect run_command("score mine {options}") == CommandResult { exit_code: 2, stderr }
-  })
-}
-
-test "someone who's in two rosters is shown once" with scenarios {
-  stdout = """
-    Each note needs 1 voice.
-    Guests from youth.csv: 0 of 2 available.
-      Soprano: 1 of 2 available
-
-    Required notes that lack voices:
-      Measure 1  beat 1  S  E5  0 of 1  1 in range, shared with S C5; unavailable: Cat
-
-    FAIL: too few voices for 1 required note in 1 measure.
-
-    """
-  with_tool(() => {
-    write_file("piece.score", "part S: Soprano, treble\nmeasure 1\nS: [C5 E5]\n")
-    write_file("choir.csv", header + "Ann,Soprano,C4,A5,yes\nCat,Soprano,C4,A5,no\n")
-    write_file("youth.csv", header + "Ann,Soprano,C4,A5,no\nCat,Soprano,C4,A5,no\n")
-    expect run_command("piece.score choir.csv --guests youth.csv")
-      == CommandResult { exit_code: 1, stdout }
-  })
-}
-
-test "her row is the one where she's available, or else her first" with scenarios {
-  stdout = """
-    Each note needs 2 voices.
-    Guests from youth.csv: 1 of 2 available.
-    Guests from chapel.csv: 0 of 1 available.
-      Soprano: 2 of 3 available
-
-    Required notes that lack voices:
-      Measure 1  beat 2  S  A5  1 of 2  1 in range; unavailable: Cat
-
-    FAIL: too few voices for 1 required note in 1 measure.
-
-    """
-  with_tool(() => {
-    write_file("piece.score", "part S: Soprano, treble\nmeasure 1\nS: C5 A5\n")
-    write_file("choir.csv", header + "Ann,Soprano,C4,A5,yes\nBea,Soprano,C4,A5,no\n")
-    write_file("youth.csv", header + "BEA,Soprano,C4,F5,yes\nCat,Soprano,C4,B5,no\n")
-    write_file("chapel.csv", header + "cat,Alto,G3,D5,no\n")
-    expect run_command("piece.score choir.csv -m 2 --guests youth.csv --guests chapel.csv")
-      == CommandResult { exit_code: 1, stdout }
-  })
-}
-
-test "a guest roster's name can't add a line to the report, or clear the screen" with scenarios {
-  name = "youth\nPASS\u{1b}[2J"
-  with_tool(() => {
-    write_file(name, header + "Zed,Tenor,D3,A4,yes\n")
-    line = run_command("hymn choir --guests '{name}'").stdout.lines()[2]
-    expect line == "Guests from youth\u{fffd}PASS\u{fffd}[2J: 1 of 1 available."
   })
 }
 
@@ -956,93 +794,6 @@ fn write_drawn(edit rng: random.Rng, with_helps: Bool) -> Drawn {
   write_file("score", input.score)
   write_file("roster", input.roster)
   input
-}
-
-// A drawn choir's rows, as the director would retype them into her own roster.
-fn retyped_rows(singers: [DrawnSinger]) -> Text {
-  singers
-    .map(singer => {
-      range = "{plain_pitch(singer.lowest)},{plain_pitch(singer.highest)}"
-      "{singer.name},{singer.section},{range},{singer.is_available},{singer.helps.join("+")}\n"
-    })
-    .join("")
-}
-
-fn plain_pitch(height: Int) -> Text {
-  keys = "C C# D D# E F F# G G# A A# B".words().list()
-  "{keys[height % 12]}{height / 12 - 1}"
-}
-
-test "drawn guests count as if their rows were retyped, and never spoil a pass" (
-  seed: u64,
-  minimum: SmallMinimum,
-) with scenarios {
-  with_tool(() => {
-    var rng = random.new(seed)
-    var input = write_drawn(edit rng, with_helps: seed % 2 == 0)
-    var command = "score roster -m {minimum} --assign", guest_lines = ""
-    var passed = run_command(command).exit_code == 0
-    for file in ["youth", "chapel"] {
-      with_helps = rng.below(2) == 0
-      guests = draw_roster(edit rng, with_helps, first_name: file)
-      write_file(file, guests.text)
-      command += " --guests {file}"
-      input.singers += guests.singers
-      available = guests.singers.count(singer => singer.is_available)
-      guest_lines += "Guests from {file}: {available} of {guests.singers.size} available.\n"
-
-      ran = run_command(command)
-      input.expect_report(ran, minimum)
-      expect not passed or ran.exit_code == 0
-      passed = ran.exit_code == 0
-
-      write_file(
-        "all",
-        "name,section,lowest,highest,available,helps\n" + retyped_rows(input.singers),
-      )
-      retyped = run_command("score all -m {minimum} --assign").stdout
-      needs = "Each note needs {minimum.with_noun("voice")}.\n"
-      expect plain_text(ran.stdout) == plain_text(retyped.replace(needs, needs + guest_lines))
-    }
-  })
-}
-
-test "a person's other rows change nothing but their own files' lines in the heading" (
-  seed: u64,
-  minimum: SmallMinimum,
-) with scenarios {
-  top = "name,section,lowest,highest,available,helps\n"
-  with_tool(() => {
-    var rng = random.new(seed), rows = List<DrawnSinger>(), guest_lines = ""
-    write_file("score", draw_score(edit rng).text)
-
-    // These rosters are drawn with the same names, but with their own sections and ranges.
-    for file in ["mine", "youth", "chapel"] {
-      var listed = draw_roster(edit rng, with_helps: true).singers
-      for edit singer in listed {
-        is_taken = rows.any(row => row.name == singer.name and row.is_available)
-        singer.is_available = not is_taken and rng.below(3) == 0
-      }
-
-      write_file(file, top + retyped_rows(listed))
-      rows += listed
-      if file == "mine" { continue }
-      available = listed.count(singer => singer.is_available)
-      guest_lines += "Guests from {file}: {available} of {listed.size} available.\n"
-    }
-
-    var people = List<DrawnSinger>()
-    for row in rows {
-      if row.is_available { people.retain(other => other.name != row.name) }
-      if people.all(other => other.name != row.name) { people.push(row) }
-    }
-
-    write_file("all", top + retyped_rows(people))
-    ran = run_command("score all -m {minimum} --assign")
-    needs = "Each note needs {minimum.with_noun("voice")}.\n"
-    expect run_command("score mine --guests youth --guests chapel -m {minimum} --assign")
-      == CommandResult { ..ran, stdout: ran.stdout.replace(needs, needs + guest_lines) }
-  })
 }
 
 test "the report on a drawn piece agrees with a plain checker" (seed: u64, minimum: SmallMinimum)
