@@ -263,67 +263,6 @@ test "a singer who's of no use to the required notes is free for an optional one
   })
 }
 
-test "a phone's apostrophe matches a plain one, among comments and quoted cells" with scenarios {
-  stdout = """
-    Each note needs 3 voices.
-      Children's: 3 of 3 available
-
-    PASS: every required note has enough voices.
-
-    """
-  with_tool(() => {
-    write_file(
-      "score",
-      """
-        part C: Children's, treble
-        measure 1
-        // C: C7:2
-        C: C5:2 // C6 in the first edition
-        measure 2
-        C: D5:2 //
-
-        """,
-    )
-    write_file(
-      "roster",
-      [
-        "name,section,lowest,highest,available,address",
-        "Ann,Children’s,C4,A5,yes,\"1 High St,\nLeeds\"",
-        `Bea,Children's,C4,A5,yes,""""`,
-        `Cat,Children's,C4,G5,yes,""`,
-      ].join("\n"),
-    )
-    expect run_command("score roster -m 3") == CommandResult { exit_code: 0, stdout }
-  })
-}
-
-test "any apostrophe matches any other in a name, which is printed as it was typed" with scenarios {
-  marks = ["'", "\u{2018}", "\u{2019}", "\u{2bc}"]
-  with_tool(() => {
-    for one in marks {
-      write_file("score", "part C: L{one}Children{one}s, treble\nmeasure 1\nC: C5")
-      for other in marks {
-        roster =
-          "name,section,lowest,highest,available\nO{other}Neil,L{one}Children{other}s,C4,A5,y"
-        write_file("roster", roster)
-        stdout = run_command("score roster --assign").stdout
-        expect stdout.contains("  L{one}Children{one}s: 1 of 1 available\n")
-        expect stdout.contains("  C5  O{other}Neil\n")
-
-        write_file("roster", roster + "\nO{one}Neil,Alto,G3,D5,y")
-        ran = run_command("score roster")
-        expect ran.exit_code == 2 and ran.stderr.contains("O{one}Neil is listed twice")
-      }
-
-      write_file(
-        "roster",
-        "name,section,lowest,highest,available\nO{one}Neil,A,C4,A5,y\nONeil,A,C4,A5,y",
-      )
-      expect run_command("score roster").stdout.contains("  A: 2 of 2 available")
-    }
-  })
-}
-
 fn run_with_helps(score: Str, singers: Str, options: Str) -> CommandResult {
   write_file("score", score)
   write_file("roster", "name,section,lowest,highest,available,helps\n{singers}\n")
@@ -692,17 +631,6 @@ test "a short note gets its free singer, even while a covered note is open" with
   })
 }
 
-test "an empty name under helps exits with 2" with scenarios {
-  with_tool(() => {
-    ran = run_with_helps(
-      "part A: Alto, treble\npart T: Tenor, treble8vb\nmeasure 1\nA: E4\nT: C5\n",
-      "Hal,Tenor,C3,G4,yes,\nFay,Alto,F3,D5,yes,Tenor+",
-      "",
-    )
-    expect ran.exit_code == 2 and ran.stdout == "" and ran.stderr.contains("line 3")
-  })
-}
-
 test "an unavailable singer is no help, but her misspelling is pointed out once" with scenarios {
   stdout = """
     Each note needs 1 voice.
@@ -741,50 +669,6 @@ test "the first fault is reported: the score's, my roster's, then the guests' in
     write_file("nobody.csv", header)
     expect run_command(arguments)
       == CommandResult { exit_code: 2, stderr: "rangecheck: {message}\n" }
-  })
-}
-
-test "a row that's struck out like a comment is refused, in any roster" with scenarios {
-  (arguments, file) = each(("struck", "struck"), ("mine --guests youth", "youth"))
-  advice = "rosters have no comments; delete the row, or mark her unavailable"
-  with_tool(() => {
-    write_file("score", "part S: Soprano, treble\nmeasure 1\nS: [C5 E5]\n")
-    write_file("struck", header + "Ann,Soprano,C4,A5,yes\n// Bea,Soprano,C4,A5,yes\n")
-    write_file("mine", header + "Ann,Soprano,C4,A5,yes\n")
-    write_file(
-      "youth",
-      """
-        school;name;section;lowest;highest;available
-        North;Cat;Soprano;C4;A5;no
-         #South;Bea;Soprano;C4;A5;yes
-
-        """,
-    )
-    expect run_command("score {arguments}")
-      == CommandResult { exit_code: 2, stderr: "rangecheck: {file}: line 3: {advice}\n" }
-  })
-}
-
-test "the header and later cells may begin like a comment" with scenarios {
-  stdout = """
-    Each note needs 1 voice.
-      Soprano: 2 of 2 available
-
-    PASS: every required note has enough voices.
-
-    """
-  with_tool(() => {
-    write_file("score", "part S: Soprano, treble\nmeasure 1\nS: [C5 E5]\n")
-    write_file(
-      "roster",
-      """
-        #,name,section,lowest,highest,available,notes
-        1,Ann,Soprano,C#4,A5,yes,#1 soloist
-        2,Bea,Soprano,C4,F#5,yes,// ask first
-
-        """,
-    )
-    expect run_command("score roster") == CommandResult { exit_code: 0, stdout }
   })
 }
 

@@ -1,6 +1,8 @@
 import random
+import server/scenarios { CommandResult }
 import ./drawn { DrawnSinger, draw_roster }
-import ./samples { header, helps_header }
+import ./main { Files }
+import ./samples { header, helps_header, score_text }
 
 fn refusal(text: Str) -> Text {
   _ = parse(text) catch e { return "{e}" }
@@ -53,6 +55,52 @@ test "an invisible character doesn't make a second singer or section" {
 test "a phone's apostrophe doesn't make a second singer" {
   expect refusal(header + "Ann O'Neil,Soprano,C4,A5,yes\nAnn O’Neil,Soprano,C4,A5,yes")
     == "line 3: Ann O’Neil is listed twice; if these are two people, give them different names"
+}
+
+test "a phone's apostrophe matches a plain one, among comments and quoted cells" with scenarios {
+  stdout = """
+    Each note needs 3 voices.
+      Children's: 3 of 3 available
+
+    PASS: every required note has enough voices.
+
+    """
+  score = """
+    part C: Children's, treble
+    measure 1
+    // C: C7:2
+    C: C5:2 // C6 in the first edition
+    measure 2
+    C: D5:2 //
+
+    """
+  rows = [
+    "{header.trim()},address",
+    "Ann,Children’s,C4,A5,yes,\"1 High St,\nLeeds\"",
+    `Bea,Children's,C4,A5,yes,""""`,
+    `Cat,Children's,C4,G5,yes,""`,
+  ]
+  expect Files { score, roster: rows.join("\n") }.check("-m 3")
+    == CommandResult { exit_code: 0, stdout }
+}
+
+test "any apostrophe matches any other in a name, which is printed as it was typed" with scenarios {
+  marks = ["'", "\u{2018}", "\u{2019}", "\u{2bc}"]
+  for one in marks {
+    score = "part C: L{one}Children{one}s, treble\nmeasure 1\nC: C5"
+    for other in marks {
+      roster = header + "O{other}Neil,L{one}Children{other}s,C4,A5,y"
+      stdout = Files { score, roster }.check("--assign").stdout
+      expect stdout.contains("  L{one}Children{one}s: 1 of 1 available\n")
+      expect stdout.contains("  C5  O{other}Neil\n")
+
+      ran = Files { score, roster: roster + "\nO{one}Neil,Alto,G3,D5,y" }.check()
+      expect ran.exit_code == 2 and ran.stderr.contains("O{one}Neil is listed twice")
+    }
+
+    two_people = header + "O{one}Neil,A,C4,A5,y\nONeil,A,C4,A5,y"
+    expect Files { score, roster: two_people }.check().stdout.contains("  A: 2 of 2 available")
+  }
 }
 
 fn chars_with(property: Str) -> List<Char> {
@@ -124,6 +172,13 @@ test "an empty name under helps is refused, with its line" {
   cell = each("Tenor+", "+Tenor", "+", "Tenor+ +Bass", "Alto+\u{200b}")
   expect refusal(helps_header + "Hal,Tenor,C3,G4,yes,\nFay,Alto,F3,D5,no,{cell}")
     == "line 3: \"{cell}\" has an empty name; \"helps\" needs a section on each side of a +"
+}
+
+test "an empty name under helps exits with 2" with scenarios {
+  score = "part A: Alto, treble\npart T: Tenor, treble8vb\nmeasure 1\nA: E4\nT: C5\n"
+  roster = helps_header + "Hal,Tenor,C3,G4,yes,\nFay,Alto,F3,D5,yes,Tenor+\n"
+  ran = Files { score, roster }.check()
+  expect ran.exit_code == 2 and ran.stdout == "" and ran.stderr.contains("line 3")
 }
 
 test "there's at most one helps column" {
@@ -229,6 +284,45 @@ test "a comment mark means nothing unless it begins a row below the header" {
   expect refusal(`# "a",` + header) == "line 1: an unquoted cell contains a quote"
   expect refusal("#," + header + `"1,Bea`) == "line 2: a quote isn't closed"
   expect refusal(header + "\"Bea\n# 2\",Al\"to") == "line 3: an unquoted cell contains a quote"
+}
+
+test "a row that's struck out like a comment is refused, in any roster" with scenarios {
+  (rosters, file) = each(("struck", "struck"), ("choir.csv --guests youth", "youth"))
+  youth = """
+    school;name;section;lowest;highest;available
+    North;Cat;Soprano;C4;A5;no
+     #South;Bea;Soprano;C4;A5;yes
+
+    """
+  files = Files {
+    score: score_text("S: [C5 E5]"),
+    roster: header + "Ann,Soprano,C4,A5,yes\n",
+    others: [
+      ("struck", header + "Ann,Soprano,C4,A5,yes\n// Bea,Soprano,C4,A5,yes\n"),
+      ("youth", youth),
+    ],
+  }
+
+  expect files.run("piece.score {rosters}")
+    == CommandResult { exit_code: 2, stderr: "rangecheck: {file}: line 3: {no_comments}\n" }
+}
+
+test "the header and later cells may begin like a comment" with scenarios {
+  stdout = """
+    Each note needs 1 voice.
+      Soprano: 2 of 2 available
+
+    PASS: every required note has enough voices.
+
+    """
+  roster = """
+    #,name,section,lowest,highest,available,notes
+    1,Ann,Soprano,C#4,A5,yes,#1 soloist
+    2,Bea,Soprano,C4,F#5,yes,// ask first
+
+    """
+  expect Files { score: score_text("S: [C5 E5]"), roster }.check()
+    == CommandResult { exit_code: 0, stdout }
 }
 
 test "a drawn choir is read back singer for singer" (seed: u64) {
