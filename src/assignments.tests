@@ -1,7 +1,12 @@
+import server/scenarios { CommandResult }
+import ./checker { draw_input, table_rows }
 import ./coverage { Minimum, assess }
+import ./main { Files }
+import ./model
 import ./planted { draw_planted }
 import ./samples { SmallChoir, SmallMinimum, SmallNote, SmallScore }
-import ./samples { choir_of, each_layout, score_of, small_choir, small_score }
+import ./samples { choir_of, each_layout, score_of, score_text, small_choir, small_score }
+import ./samples { header, helps_header, roster_text }
 
 // Returns each note's singers by name. The notes are in the order that they start.
 pub fn suggested(lines: Str, singers: Str, minimum: Minimum = 1) -> List<Text> {
@@ -19,6 +24,33 @@ test "an earlier choice is revised to free a singer from a held note" {
 test "a held note is left open if nobody can stay on it" {
   expect suggested("S1: E5:2 | S2: A5 C4", "Ann,Soprano,D4,A5 Bea,Soprano,C4,F5")
     == ["", "Ann", "Bea"]
+}
+
+test "a trade during a held note gets a caution, and shows in the suggestions" with scenarios {
+  files = Files {
+    score: score_text("S: [E5~ A5] [E5 C4]"),
+    roster: roster_text("Ann,Soprano,D4,A5 Bea,Soprano,C4,F5"),
+  }
+
+  ran = files.check("--assign")
+  expect ran.exit_code == 0 and ran.stdout.ends_with("""
+    Suggested singers:
+      Measure 1  beat 1  S  E5  nobody (1 left open)
+                 beat 1  S  A5  Ann
+                 beat 2  S  C4  Bea
+
+    Covered, but singers may have to trade places during a held note:
+      Measure 1  beat 1  S  E5  found 0 of 1 without a trade
+
+    PASS: every required note has enough voices.
+
+    """)
+  expect files.check().stdout.contains("found 0 of 1 without a trade")
+}
+
+test "an optional note gets no caution" with scenarios {
+  expect Files {}.check().stdout
+    .ends_with("available\n\nPASS: every required note has enough voices.\n")
 }
 
 test "a suggestion can be sung" (
@@ -91,11 +123,55 @@ test "later groups get those who are free for them, even while a covered note is
   expect suggested("S1: E5:2 | S2: A5 r | S3: C7?:2", choir) == ["Bea", "Ann", "Cat"]
 }
 
+test "an optional note isn't left open while a singer of its section is free" with scenarios {
+  score = score_text("S1: C#4? Eb4? r:3 | S2: D4:3 Eb4 C#4 | S3: r:2 C4:3")
+  singers = """
+    Ann,Soprano,C4,Eb4,yes,
+    Bea,Soprano,C4,D4,yes,
+    Cat,Soprano,C4,Eb4,yes,
+    Dee,Soprano,C4,Eb4,yes,
+    Eve,Soprano,C4,Eb4,yes,
+    Fay,Soprano,C4,D4,yes,
+    """
+  stdout = Files { score, roster: helps_header + singers }.check("-m 3 --assign").stdout
+  rows = table_rows(stdout, "Suggested singers")
+  expect rows[0][2..] == ["S1", "C#4", "Bea, Eve, Fay"]
+}
+
 test "finds the one answer to a long chain of suspensions" {
   chain = " E5:2".repeat(20)
   music = "S1:{chain} C4:2 r | S2: r{chain} E5:2"
   expect suggested(music, "Ann,Soprano,D4,A5 Bea,Soprano,C4,F5").join(" ")
     == "Bea Ann ".repeat(21).trim()
+}
+
+test "a measure that needs no trade gets no caution, however often it's repeated" with scenarios {
+  stdout = """
+    Each note needs 3 voices.
+      Soprano: 7 of 7 available
+
+    PASS: every required note has enough voices.
+
+    """
+  singers = """
+    Ann,Soprano,Eb4,F5,yes
+    Bea,Soprano,E4,Ab5,yes
+    Cat,Soprano,C#4,E5,yes
+    Dee,Soprano,D4,E5,yes
+    Eve,Soprano,C#4,G5,yes
+    Flo,Soprano,D4,F5,yes
+    Gia,Soprano,D4,Eb5,yes
+    """
+  for last in 1..=60 {
+    var score = "part S1: Soprano, treble\npart S2: Soprano, treble\n"
+    for number in 1..=last {
+      tie = if number < last { "~" } else { "" }
+      score += "measure {number}\nS1: A4:1/2 Eb4 F5 D4 A4:1/2{tie}\nS2: Eb4:2 E5 Eb4\n"
+    }
+
+    expect Files { score, roster: header + singers }.check("-m 3")
+      == CommandResult { exit_code: 0, stdout }
+  }
 }
 
 fn unfilled_notes(piece: Score, choir: Choir, minimum: Minimum) -> Int {
@@ -127,5 +203,28 @@ test "a repeated phrase that has an answer is filled" {
     var rng = random.new(seed)
     drawn = draw_planted(edit rng, parts: 2, repeats: 20, with_optional: false)
     expect unfilled_notes(drawn.piece, drawn.choir(borrowed), drawn.minimum) == 0
+  }
+}
+
+test "the suggestions for a drawn piece can be sung, and a gap in a covered note gets a caution" (
+  seed: u64,
+  minimum: SmallMinimum,
+) with scenarios {
+  with_helps = each(false, true)
+  var rng = random.new(seed)
+
+  // Only about one piece in a hundred has such a gap.
+  for _ in 0..5 {
+    input = draw_input(edit rng, with_helps)
+    files = Files { score: input.score, roster: input.roster }
+    voices = model.count_voices(input.notes, input.singers, minimum)
+    stdout = files.check("-m {minimum} --assign").stdout
+    names = input.suggested_names(stdout, voices)
+    input.expect_singable(names, voices, minimum)
+    input.expect_only_spare_singers(names, minimum)
+    input.expect_no_needless_helper(names, minimum)
+    input.expect_no_needless_gap(names, voices, minimum)
+    input.expect_cautions(stdout, names, voices, minimum)
+    input.expect_cautions(files.check("-m {minimum}").stdout, names, voices, minimum)
   }
 }

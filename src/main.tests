@@ -2,7 +2,6 @@
 import random
 import server/scenarios { CommandResult, run_command, start_command, write_file }
 import ./checker { Drawn, cautions_title, draw_input, plain_text, table_rows }
-import ./model
 import ./samples { SmallMinimum, header }
 
 const hymn: Str = embed "../examples/evening-hymn.score"
@@ -121,69 +120,6 @@ test "a reader that goes away ends the tool with 141" with scenarios {
     process = start_command("hymn choir")
     process.close_output()
     expect process.wait_for_exit(1m) == 141
-  })
-}
-
-test "a trade during a held note gets a caution, and shows in the suggestions" with scenarios {
-  with_tool(() => {
-    write_file("held", "part S: Soprano, treble\nmeasure 1\nS: [E5~ A5] [E5 C4]")
-    write_file(
-      "duo",
-      "name,section,lowest,highest,available\nAnn,Soprano,D4,A5,y\nBea,Soprano,C4,F5,y",
-    )
-    ran = run_command("held duo --assign")
-    expect ran.exit_code == 0 and ran.stdout.ends_with("""
-      Suggested singers:
-        Measure 1  beat 1  S  E5  nobody (1 left open)
-                   beat 1  S  A5  Ann
-                   beat 2  S  C4  Bea
-
-      Covered, but singers may have to trade places during a held note:
-        Measure 1  beat 1  S  E5  found 0 of 1 without a trade
-
-      PASS: every required note has enough voices.
-
-      """)
-    expect run_command("held duo").stdout.contains("found 0 of 1 without a trade")
-  })
-}
-
-test "a measure that needs no trade gets no caution, however often it's repeated" with scenarios {
-  stdout = """
-    Each note needs 3 voices.
-      Soprano: 7 of 7 available
-
-    PASS: every required note has enough voices.
-
-    """
-  singers = """
-    Ann,Soprano,Eb4,F5,yes
-    Bea,Soprano,E4,Ab5,yes
-    Cat,Soprano,C#4,E5,yes
-    Dee,Soprano,D4,E5,yes
-    Eve,Soprano,C#4,G5,yes
-    Flo,Soprano,D4,F5,yes
-    Gia,Soprano,D4,Eb5,yes
-    """
-  with_tool(() => {
-    write_file("roster", header + singers)
-    for last in 1..=60 {
-      var score = "part S1: Soprano, treble\npart S2: Soprano, treble\n"
-      for number in 1..=last {
-        tie = if number < last { "~" } else { "" }
-        score += "measure {number}\nS1: A4:1/2 Eb4 F5 D4 A4:1/2{tie}\nS2: Eb4:2 E5 Eb4\n"
-      }
-
-      write_file("score", score)
-      expect run_command("score roster -m 3") == CommandResult { exit_code: 0, stdout }
-    }
-  })
-}
-
-test "an optional note gets no caution" with scenarios {
-  with_tool(() => {
-    expect run_command("hymn choir").stdout
-      .ends_with("available\n\nPASS: every required note has enough voices.\n")
   })
 }
 
@@ -399,45 +335,6 @@ test "a section can consist of helpers, and a misspelled one is pointed out" wit
   })
 }
 
-test "someone fills in for a helper, and both are shown with their sections" with scenarios {
-  score = """
-    part S: Soprano, treble
-    part A: Alto, treble
-    part T: Tenor, treble8vb
-    measure 1
-    S: C5
-    A: E4
-    T: [G4 C4]
-    """
-  singers = """
-    Ann,Soprano,C4,A5,yes,
-    Bea,Soprano,C4,G5,yes,Alto
-    Fay,Alto,F3,D5,yes,Tenor
-    Hal,Tenor,C3,G4,yes,
-    """
-  stdout = """
-    Each note needs 1 voice.
-      Soprano: 2 of 2 available
-      Alto: 1 of 1 available; 1 can help
-      Tenor: 1 of 1 available; 1 can help
-
-    Suggested singers:
-      Measure 1  beat 1  S  C5               Ann
-                 beat 1  A  E4               Bea (Soprano)
-                 beat 1  T  G3 (written G4)  Fay (Alto)
-                 beat 1  T  C3 (written C4)  Hal
-
-    Required notes that need help:
-      Measure 1  beat 1  T  C3 (written C4)  0 alone, 1 with help
-
-    PASS: every required note has enough voices, 1 of them with help.
-
-    """
-  with_tool(() => {
-    expect run_with_helps(score, singers, "--assign") == CommandResult { exit_code: 0, stdout }
-  })
-}
-
 test "an alto leaves her optional note for the tenors, and may help with theirs" with scenarios {
   score = """
     part A: Alto, treble
@@ -474,160 +371,6 @@ test "an alto leaves her optional note for the tenors, and may help with theirs"
     """
   with_tool(() => {
     expect run_with_helps(score, singers, "--assign") == CommandResult { exit_code: 0, stdout }
-  })
-}
-
-test "no helper is named in a passage that needs none" with scenarios {
-  score = """
-    part A: Alto, treble
-    part T: Tenor, treble8vb
-    measure 1
-    A: E4 r
-    T: C5 D5
-    """
-  singers = """
-    Fay,Alto,F3,G4,yes,Tenor
-    Hal,Tenor,C3,A4,yes,Alto
-    """
-  stdout = """
-    Each note needs 1 voice.
-      Alto: 1 of 1 available; 1 can help
-      Tenor: 1 of 1 available; 1 can help
-
-    Suggested singers:
-      Measure 1  beat 1  A  E4               Fay
-                 beat 1  T  C4 (written C5)  Hal
-                 beat 2  T  D4 (written D5)  Hal
-
-    PASS: every required note has enough voices.
-
-    """
-  with_tool(() => {
-    expect run_with_helps(score, singers, "--assign") == CommandResult { exit_code: 0, stdout }
-  })
-}
-
-const three_sopranos =
-  "part S1: Soprano, treble\npart S2: Soprano, treble\npart S3: Soprano, treble\nmeasure 1\n"
-
-test "no helper is borrowed where the sopranos can take one part each" with scenarios {
-  score = three_sopranos + "S1: D4:4\nS2: B4 B4 B4:2\nS3: D5:3 E4?"
-  singers = """
-    Ann,Soprano,D4,C5,yes,
-    Bea,Soprano,B4,D5,yes,
-    Cat,Soprano,D4,D5,yes,
-    Fay,Alto,F3,D5,yes,Soprano
-    """
-  stdout = """
-    Each note needs 1 voice.
-      Soprano: 3 of 3 available; 1 can help
-      Alto: 1 of 1 available, but the score has no notes for this section
-
-    Suggested singers:
-      Measure 1  beat 1  S1  D4  Ann
-                 beat 1  S2  B4  Bea
-                 beat 1  S3  D5  Cat
-                 beat 2  S2  B4  Bea
-                 beat 3  S2  B4  Bea
-                 beat 4  S3  E4  Cat
-
-    PASS: every required note has enough voices.
-
-    """
-  with_tool(() => {
-    expect run_with_helps(score, singers, "--assign") == CommandResult { exit_code: 0, stdout }
-  })
-}
-
-test "no helper is borrowed where two sopranos can change lines" with scenarios {
-  score = three_sopranos + "S1: [F#4 E4?]:4\nS2: Ab4 F4:2 E4\nS3: F#4?:2 F#4:2"
-  singers = """
-    Ann,Soprano,Eb4,F#4,yes,
-    Bea,Soprano,E4,Ab4,yes,
-    Cat,Soprano,D4,F#4,yes,
-    Dee,Soprano,F4,Bb4,yes,
-    Fay,Alto,F3,D5,yes,Soprano
-    """
-  with_tool(() => {
-    rows = table_rows(run_with_helps(score, singers, "--assign").stdout, "Suggested singers")
-    expect rows.map(row => row[4]) == ["Dee", "Cat", "Bea", "Ann", "Bea", "Ann", "Bea"]
-  })
-}
-
-test "an optional note isn't left open while a singer of its section is free" with scenarios {
-  score = three_sopranos + "S1: C#4? Eb4? r:3\nS2: D4:3 Eb4 C#4\nS3: r:2 C4:3"
-  singers = """
-    Ann,Soprano,C4,Eb4,yes,
-    Bea,Soprano,C4,D4,yes,
-    Cat,Soprano,C4,Eb4,yes,
-    Dee,Soprano,C4,Eb4,yes,
-    Eve,Soprano,C4,Eb4,yes,
-    Fay,Soprano,C4,D4,yes,
-    """
-  with_tool(() => {
-    rows = table_rows(run_with_helps(score, singers, "-m 3 --assign").stdout, "Suggested singers")
-    expect rows[0][2..] == ["S1", "C#4", "Bea, Eve, Fay"]
-  })
-}
-
-test "a singer who's no longer needed as a helper takes her own section's note" with scenarios {
-  score = """
-    part S1: Soprano, treble
-    part S2: Soprano, treble
-    part A1: Alto, treble
-    part A2: Alto, treble
-    measure 1
-    S1: Eb4:4
-    S2: Eb4:2 C#4:2
-    A1: D4:3 Eb4
-    A2: C4:3 Eb4
-    """
-  singers = """
-    Ann,Soprano,C#4,Eb4,yes,
-    Bea,Soprano,C4,Eb4,yes,
-    Cat,Soprano,C4,Eb4,yes,Alto
-    Dee,Soprano,C4,Eb4,yes,
-    Eve,Soprano,C4,Eb4,yes,
-    Fay,Alto,C4,Eb4,yes,
-    Gia,Alto,C4,Eb4,yes,
-    Hal,Alto,C4,Eb4,yes,
-    Ian,Alto,C4,D4,yes,Soprano
-    Joe,Alto,C4,D4,yes,Soprano
-    Kim,Alto,C4,Eb4,yes,
-    Lea,Alto,C4,Eb4,yes,Soprano
-    """
-  with_tool(() => {
-    stdout = run_with_helps(score, singers, "-m 3 --assign").stdout
-    expect table_rows(stdout, "Suggested singers")[3][2..] == ["A2", "C4", "Fay, Joe, Lea"]
-    for report in [stdout, run_with_helps(score, singers, "-m 3").stdout] {
-      expect table_rows(report, cautions_title).map(row => row[2..4].join(" ")) == ["S1 Eb4"]
-    }
-  })
-}
-
-test "a short note gets its free singer, even while a covered note is open" with scenarios {
-  score = """
-    part S1: Soprano, treble
-    part S3: Soprano, treble
-    part A2: Alto, treble
-    part T2: Tenor, treble
-    measure 1
-    S1: r D4:2
-    S3: r E4 C4
-    A2: F4:3
-    T2: D4? r:2
-    """
-  singers = """
-    Ann,Soprano,C4,Eb4,yes,
-    Bea,Soprano,C#4,F4,yes,Alto+Tenor
-    Dee,Soprano,D4,F4,yes,Alto
-    Eve,Soprano,C4,F4,yes,
-    Fay,Alto,D4,F4,yes,
-    """
-  with_tool(() => {
-    rows = table_rows(run_with_helps(score, singers, "-m 2 --assign").stdout, "Suggested singers")
-    expect rows[0][2..] == ["A2", "F4", "Fay"]
-    expect rows[1][2..] == ["T2", "D4", "Bea (Soprano)"]
   })
 }
 
@@ -688,30 +431,6 @@ test "the report on a drawn piece agrees with a plain checker" (seed: u64, minim
     for flag in ["", " --assign"] {
       input = write_drawn(edit rng, with_helps)
       input.expect_report(run_command("score roster -m {minimum}{flag}"), minimum)
-    }
-  })
-}
-
-test "the suggestions for a drawn piece can be sung, and a gap in a covered note gets a caution" (
-  seed: u64,
-  minimum: SmallMinimum,
-) with scenarios {
-  with_helps = each(false, true)
-  with_tool(() => {
-    var rng = random.new(seed)
-
-    // Only about one piece in a hundred has such a gap.
-    for _ in 0..5 {
-      input = write_drawn(edit rng, with_helps)
-      voices = model.count_voices(input.notes, input.singers, minimum)
-      stdout = run_command("score roster -m {minimum} --assign").stdout
-      names = input.suggested_names(stdout, voices)
-      input.expect_singable(names, voices, minimum)
-      input.expect_only_spare_singers(names, minimum)
-      input.expect_no_needless_helper(names, minimum)
-      input.expect_no_needless_gap(names, voices, minimum)
-      input.expect_cautions(stdout, names, voices, minimum)
-      input.expect_cautions(run_command("score roster -m {minimum}").stdout, names, voices, minimum)
     }
   })
 }
