@@ -123,6 +123,28 @@ test "later groups get those who are free for them, even while a covered note is
   expect suggested("S1: E5:2 | S2: A5 r | S3: C7?:2", choir) == ["Bea", "Ann", "Cat"]
 }
 
+test "an optional note is suggested beside a required one that has a caution" with scenarios {
+  score = score_text("S1: E5:2 | S2: A5 C4 | S3: C6?:2")
+  roster = roster_text("Ann,Soprano,D4,A5 Bea,Soprano,C4,F5 Cat,Soprano,B5,D6")
+  stdout = """
+    Each note needs 1 voice.
+      Soprano: 3 of 3 available
+
+    Suggested singers:
+      Measure 1  beat 1  S1  E5  nobody (1 left open)
+                 beat 1  S2  A5  Ann
+                 beat 1  S3  C6  Cat
+                 beat 2  S2  C4  Bea
+
+    Covered, but singers may have to trade places during a held note:
+      Measure 1  beat 1  S1  E5  found 0 of 1 without a trade
+
+    PASS: every required note has enough voices.
+
+    """
+  expect Files { score, roster }.check("--assign") == CommandResult { exit_code: 0, stdout }
+}
+
 test "an optional note isn't left open while a singer of its section is free" with scenarios {
   score = score_text("S1: C#4? Eb4? r:3 | S2: D4:3 Eb4 C#4 | S3: r:2 C4:3")
   singers = """

@@ -4,7 +4,7 @@ import ./checker { draw_input, plain_text }
 import ./drawn { DrawnSinger, draw_roster, draw_score }
 import ./main { Files }
 import ./roster { parse }
-import ./samples { SmallMinimum, header, helps_header }
+import ./samples { SmallMinimum, header, helps_header, score_text }
 
 // Joins the files 1.csv, 2.csv and so on, each given as text such as "Ann,Alto,yes/Bea,Bass,no".
 // Returns everyone's names, or else the refusal.
@@ -165,6 +165,26 @@ test "a singer who's available in two rosters is refused, under the later one" w
   }
 
   expect files.check(options) == CommandResult { exit_code: 2, stderr }
+}
+
+test "of several repeats, the later roster's lowest top note is named, and then the first"
+    with scenarios {
+  (rows, named) = each(
+    ("Ann,Soprano,C4,A5,yes\nBea,Soprano,C4,F5,yes\n", "Bea"),
+    ("Bea,Soprano,C4,A5,yes\nAnn,Soprano,C4,F5,yes\n", "Ann"),
+    ("Ann,Soprano,C4,G#5,yes\nBea,Soprano,C4,Ab5,yes\n", "Ann"),
+    ("Bea,Soprano,C4,G#5,yes\nAnn,Soprano,C4,Ab5,yes\n", "Bea"),
+    ("Ann,Soprano,C4,A5,yes\nBea,Soprano,C4,F5,no\nCat,Soprano,C4,E5,yes\n", "Ann"),
+  )
+  files = Files {
+    score: score_text("S: C5"),
+    roster: header + "Ann,Soprano,C4,A5,yes\nBea,Soprano,C4,F5,yes\n",
+    others: [("youth.csv", header + rows)],
+  }
+
+  ran = files.check("--guests youth.csv")
+  expect ran.exit_code == 2 and ran.stdout == ""
+  expect ran.stderr.contains("youth.csv: {named} is listed twice, here and in choir.csv")
 }
 
 test "someone who's in two rosters is shown once" with scenarios {

@@ -5,7 +5,7 @@ import ./coverage { assess }
 import ./main { Files }
 import ./planted { draw_planted }
 import ./samples { SmallChoir, SmallMinimum, SmallScore }
-import ./samples { helps_header, score_text, small_choir, small_score }
+import ./samples { helps_header, roster_text, score_text, small_choir, small_score }
 
 test "a helper isn't suggested while she's holding a note of her own section" {
   choir = "Fay,Alto,F3,C5,Tenor Gia,Alto,G3,D5 Hal,Tenor,C3,G4"
@@ -126,9 +126,25 @@ test "no helper is borrowed where two sopranos can change lines" with scenarios 
     Dee,Soprano,F4,Bb4,yes,
     Fay,Alto,F3,D5,yes,Soprano
     """
-  stdout = Files { score, roster: helps_header + singers }.check("--assign").stdout
-  rows = table_rows(stdout, "Suggested singers")
-  expect rows.map(row => row[4]) == ["Dee", "Cat", "Bea", "Ann", "Bea", "Ann", "Bea"]
+  stdout = """
+    Each note needs 1 voice.
+      Soprano: 4 of 4 available; 1 can help
+      Alto: 1 of 1 available, but the score has no notes for this section
+
+    Suggested singers:
+      Measure 1  beat 1  S1  F#4  Dee
+                 beat 1  S1  E4   Cat
+                 beat 1  S2  Ab4  Bea
+                 beat 1  S3  F#4  Ann
+                 beat 2  S2  F4   Bea
+                 beat 3  S3  F#4  Ann
+                 beat 4  S2  E4   Bea
+
+    PASS: every required note has enough voices.
+
+    """
+  expect Files { score, roster: helps_header + singers }.check("--assign")
+    == CommandResult { exit_code: 0, stdout }
 }
 
 test "a section regroups even if help is needed elsewhere, then or later" {
@@ -223,6 +239,34 @@ test "a singer whom another section's short note could use isn't on an optional 
   music = "A: E4 G3? | T: A4:2"
   expect suggested(music, "Fay,Alto,F3,D5,Tenor") == ["Fay", "", ""]
   expect suggested(music, "Fay,Alto,F3,D5,Tenor Hal,Tenor,C3,C4,Alto") == ["Fay", "", "Hal"]
+}
+
+test "a helper takes an optional note whose own singer is kept back" with scenarios {
+  score = """
+    part A: Alto, treble
+    part T: Tenor, treble8vb
+    measure 1
+    A: E4 G3?
+    T: A5:2
+    """
+  roster = roster_text("Fay,Alto,F3,D5,Tenor Hal,Tenor,C3,C4,Alto")
+  stdout = """
+    Each note needs 1 voice.
+      Alto: 1 of 1 available; 1 can help
+      Tenor: 1 of 1 available; 1 can help
+
+    Suggested singers:
+      Measure 1  beat 1  A  E4               Fay
+                 beat 1  T  A4 (written A5)  nobody
+                 beat 2  A  G3               Hal (Tenor)
+
+    Required notes that lack voices:
+      Measure 1  beat 1  T  A4 (written A5)  0 of 1  1 in range, shared with A E4
+
+    FAIL: too few voices for 1 required note in 1 measure.
+
+    """
+  expect Files { score, roster }.check("--assign") == CommandResult { exit_code: 1, stdout }
 }
 
 test "no helper is named if the same counts can be filled without help" (

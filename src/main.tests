@@ -1,7 +1,7 @@
 // Runs the real main on a simulated machine, for the tests of any module. The tests here are of the
 // command line, and of input and output that fail.
 import server/scenarios { CommandResult, run_command, start_command, write_file }
-import ./samples { header }
+import ./samples { header, roster_text }
 
 const hymn: Str = embed "../examples/evening-hymn.score"
 const choir_csv: Str = embed "../examples/choir.csv"
@@ -42,6 +42,20 @@ test "input that can't be used exits with 2, and prints no report" with scenario
   )
   files = Files { others: [("bad", header + "Ann,Alto,X,C5,yes")] }
   expect files.run(arguments) == CommandResult { exit_code: 2, stderr: "rangecheck: {message}\n" }
+}
+
+test "a measure whose parts don't add up is refused, with both lengths" with scenarios {
+  score = """
+    part S1: Soprano, treble
+    part S2: Soprano, treble
+    measure 1
+    S1: C5:4
+    S2: A4:2 G4:1.5
+    """
+  fault = "line 5: the beats of S2 in measure 1 add up to 3+1/2, but the part above has 4"
+  roster = roster_text("Ann,Soprano,C4,A5 Bea,Soprano,C4,F5")
+  expect Files { score, roster }.check()
+    == CommandResult { exit_code: 2, stderr: "rangecheck: piece.score: {fault}\n" }
 }
 
 test "the first fault is reported: the score's, my roster's, then the guests' in order"

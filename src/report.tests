@@ -3,7 +3,7 @@ import random
 import server/scenarios { CommandResult }
 import ./checker { draw_input }
 import ./main { Files }
-import ./samples { SmallMinimum, helps_header, roster_text, score_text }
+import ./samples { SmallMinimum, header, helps_header, roster_text, score_text }
 
 test "a piece that fails lists its short notes by measure" with scenarios {
   stdout = """
@@ -43,6 +43,54 @@ test "a divisi that's too thin names the notes that compete" with scenarios {
   score = "part B: bass, bass\nmeasure 7\nB: r:1.5 [C3 G3 E3?]"
   expect Files { score }.check("-m 2").stdout
     .contains("  Measure 7  beat 2+1/2  B  G3  1 of 2  3 in range, shared with B C3\n")
+}
+
+test "a unison that's too thin names the other part" with scenarios {
+  score = score_text("S1: C4 | S2: C4")
+  singers = """
+    Ann,Soprano,C4,A5,yes
+    Bea,Soprano,C4,A5,yes
+    Cat,Soprano,C4,A5,yes
+    Dee,Soprano,C4,A5,yes
+    Eve,Soprano,C4,A5,yes
+    Flo,Soprano,C4,A5,yes
+    """
+  stdout = """
+    Each note needs 4 voices.
+      Soprano: 6 of 6 available
+
+    Required notes that lack voices:
+      Measure 1  beat 1  S2  C4  2 of 4  6 in range, shared with S1 C4
+
+    FAIL: too few voices for 1 required note in 1 measure.
+
+    """
+  expect Files { score, roster: header + singers }.check("-m 4")
+    == CommandResult { exit_code: 1, stdout }
+}
+
+test "a row has its beat as a fraction, and its pitch in the clef of the moment" with scenarios {
+  score = """
+    part B: Bass, bass8vb
+    measure 7
+    B: G3:1/3 Fb3:1/3 Eb3:1/3 clef=bass D4~
+    measure 12
+    B: D4:1.5 clef=treble8va C#3:1/2
+    """
+  roster = (header + "Jon,Bass,E2,C4,true\nKit,Bass,G2,E4,n\n").replace(",", "\t")
+  stdout = """
+    Each note needs 1 voice.
+      Bass: 1 of 2 available
+
+    Required notes that lack voices:
+      Measure 7   beat 1+2/3  B  Eb2 (written Eb3)  0 of 1  0 in range
+                  beat 2      B  D4                 0 of 1  0 in range; unavailable: Kit
+      Measure 12  beat 2+1/2  B  C#4 (written C#3)  0 of 1  0 in range; unavailable: Kit
+
+    FAIL: too few voices for 3 required notes in 2 measures.
+
+    """
+  expect Files { score, roster }.check() == CommandResult { exit_code: 1, stdout }
 }
 
 test "an optional note is short while a required one could use its singers" with scenarios {
