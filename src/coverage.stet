@@ -511,10 +511,11 @@ fn has_spare_singers_at(
   most: Size = min(minimum, choir.singers.size)
   required = chord.map(index => if piece.notes[index].is_optional { Size(0) } else { most })
   both = chord.map(index => if piece.notes[index].is_optional { voices[index] } else { most })
-  alone = fill_most(choir, piece.notes, chord, required)
-  together = fill_most(choir, piece.notes, chord, both)
+  without_optional = fill_most(choir, piece.notes, chord, required)
+  with_optional = fill_most(choir, piece.notes, chord, both)
   proof shortfalls_decide(
-    piece, choir, voices, minimum, tick, chord, required, both, alone.division, together.division,
+    piece, choir, voices, minimum, tick, chord, required, both, without_optional.division,
+    with_optional.division,
   )
-  together.missing.sum() == alone.missing.sum()
+  with_optional.missing.sum() == without_optional.missing.sum()
 }

@@ -150,12 +150,12 @@ fn model_can_spare(
   minimum: Int,
   wanted: fn(Int) -> Int,
 ) -> Bool {
-  var alone = notes.map(note => if note.is_optional { 0 } else { minimum })
+  var required = notes.map(note => if note.is_optional { 0 } else { minimum })
   var both =
     List.filled_by(notes.size, at => if notes[at].is_optional { wanted(at) } else { minimum })
   for beat in 0..7 {
     if model_most_required(people, notes, edit both, beat)
-        != model_most_required(people, notes, edit alone, beat) {
+        != model_most_required(people, notes, edit required, beat) {
       return false
     }
   }

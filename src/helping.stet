@@ -91,11 +91,14 @@ fn Plan.new(piece: Score, choir: Choir, assigned: [List<Size>]) -> Plan {
 // Those who could help elsewhere are asked after the rest of the section, and its helpers last.
 fn Plan.add_post(edit self, note: Size, take rivals: List<Size>) {
   var able = able_singers(@choir, @piece.notes[note])
-  able.sort_by_int(singer => Int(@choir.singers[singer].is_helper()) + Int(@is_guest(singer, note)))
+  able.sort_by_int(
+    singer => Int(@choir.singers[singer].is_helper()) + Int(@is_helper_on(singer, note))
+  )
   @posts.push(Post { able, rivals, is_on: List.filled(@choir.singers.size, false) })
 }
 
-fn Plan.is_guest(self, singer: Size, note: Size) -> Bool {
+// Whether she'd be singing outside her own section.
+fn Plan.is_helper_on(self, singer: Size, note: Size) -> Bool {
   not @choir.singers[singer].is_in(@piece.notes[note].section)
 }
 
@@ -218,7 +221,7 @@ fn Plan.may_ask(self, singer: Size, post: Size, reach: Reach) -> Bool {
   if @posts[post].is_on[singer] { return false }
   @is_reserve(post) or match reach {
     :nobody => false
-    :own_section => not @is_guest(singer, post)
+    :own_section => not @is_helper_on(singer, post)
     :helpers_too => true
   }
 }
@@ -228,7 +231,7 @@ fn Plan.may_ask(self, singer: Size, post: Size, reach: Reach) -> Bool {
 fn Plan.pass_gap_to_held_notes(edit self, note: Size, wanted: Size) {
   for singer in copy @posts[note].able {
     if @posts[note].voices == wanted { return }
-    if not @is_guest(singer, note) { continue }
+    if not @is_helper_on(singer, note) { continue }
     [held] = @clashes(singer, note) else continue
     if length(@piece.notes[held]) <= length(@piece.notes[note]) { continue }
     @toggle(Move { singer, post: held })
@@ -265,7 +268,7 @@ fn Plan.relieve_helpers(edit self) {
   loop {
     var has_changed = false
     for note in @piece.indexes() {
-      for helper in @singers_on(note).filter(singer => @is_guest(singer, note)) {
+      for helper in @singers_on(note).filter(singer => @is_helper_on(singer, note)) {
         if @try_relieve(helper, note) { has_changed = true }
       }
     }

@@ -50,13 +50,13 @@ pub fn fill_gaps(
     }
 
     if assigned[index].size < counts.voices[index] {
-      assigned[index] += recruits(assigned, index, piece, choir, counts)
+      assigned[index] += free_singers(assigned, index, piece, choir, counts)
     }
   }
 }
 
 // Returns as many free singers of a note's section as it has room for.
-fn recruits(
+fn free_singers(
   assigned: [List<Size>],
   index: Size,
   piece: Score,

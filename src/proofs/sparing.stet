@@ -145,14 +145,14 @@ proof fn shortfalls_decide(
   chord: [Size],
   required: [Size],
   both: [Size],
-  alone: Division,
-  together: Division,
+  without_optional: Division,
+  with_optional: Division,
 ) {
   require are_seats(piece, choir, voices, minimum, tick, chord, required, both)
-  require is_fullest(alone, choir, piece.notes, chord, required)
-    and is_fullest(together, choir, piece.notes, chord, both)
+  require is_fullest(without_optional, choir, piece.notes, chord, required)
+    and is_fullest(with_optional, choir, piece.notes, chord, both)
   claim can_spare_at(piece, choir, voices, minimum, tick)
-    == (shortfall(together, chord, both) == shortfall(alone, chord, required))
+    == (shortfall(with_optional, chord, both) == shortfall(without_optional, chord, required))
 
   prove every division: Division {
     if is_division(division, choir.singers, piece.notes) {
@@ -171,8 +171,8 @@ proof fn shortfalls_decide(
   }
 
   // If the shortfalls are equal, the division of all the notes is the one that's wanted.
-  if shortfall(together, chord, both) == shortfall(alone, chord, required) {
-    prove spares(together, piece, choir, voices, minimum, tick)
+  if shortfall(with_optional, chord, both) == shortfall(without_optional, chord, required) {
+    prove spares(with_optional, piece, choir, voices, minimum, tick)
   }
 }
 
