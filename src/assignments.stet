@@ -5,6 +5,7 @@
 import random
 import ./coverage { Coverage, Minimum }
 import ./division { able_singers, can_sing, divide, fill_most }
+import ./goal { Goal, Priority }
 import ./helping
 import ./idle
 import ./score { Note, Score }
@@ -16,10 +17,6 @@ const max_rounds = 1100
 // While urgency grows by ones, the singer who has the least to give up is always the first to move,
 // even if that never helps. After this many rounds it grows faster, so that others get a turn.
 const patient_rounds = 1000
-
-// The order in which notes get their singers. The first two are required notes, and the third is
-// what's kept in reserve for them.
-pub type Priority = covered | short | reserved | optional
 
 // Returns the indexes of each note's singers, who are at most as many as its voices. Notes of a
 // lower priority than `down_to` get nobody.
@@ -38,17 +35,20 @@ pub fn suggest(
     }
   }
 
+  goal = Goal { piece, choir, voices: counts.voices, minimum: counts.minimum }
   var assigned = piece.notes.map(_ => List<Size>()), linked = List<List<Size>>()
   unhelped = choir.without_help()
   for passage in passages(piece) {
-    notes = passage.map(index => piece.notes[index])
-
     // A section that gives or gets help starts from the notes that it covers alone.
-    is_linked = choir.has_helpers and choir.is_linked(notes[0].section)
-    voices =
-      passage.map(index => if is_linked { counts.alone[index] } else { counts.voices[index] })
+    is_linked = choir.has_helpers and choir.is_linked(piece.notes[passage[0]].section)
+    own = Goal {
+      ..goal,
+      choir: unhelped,
+      voices: if is_linked { counts.alone } else { counts.voices },
+    }
+
     last: Priority = if is_linked { :covered } else { down_to }
-    for path in choose_paths(unhelped, notes, voices, counts.minimum, last) {
+    for path in choose_paths(passage, own, last) {
       for position in path.sung { assigned[passage[position]].push(path.singer) }
     }
 
@@ -58,18 +58,15 @@ pub fn suggest(
   if not linked.is_empty() {
     // At this point the covered notes get just what they would if nobody helped.
     covered_alone = piece.indexes().filter(index => counts.alone[index] == counts.minimum)
-    idle.fill_gaps(edit assigned, covered_alone, piece, choir, counts)
+    idle.fill_gaps(edit assigned, covered_alone, goal)
     found_alone = assigned.map(singers => singers.size)
-    helping.complete(edit assigned, linked, piece, choir, counts, down_to)
+    helping.complete(edit assigned, linked, goal, counts.alone, down_to)
     if down_to == :optional {
       undo_needless_help(edit assigned, found_alone, piece, choir, counts)
     }
   }
 
-  ranks = piece.indexes()
-    .map(index => Int(priority(piece.notes[index], counts.voices[index], counts.minimum)))
-  wanted = piece.indexes().filter(index => ranks[index] <= Int(down_to))
-  idle.fill_gaps(edit assigned, wanted.sorted_by(index => ranks[index]), piece, choir, counts)
+  idle.fill_gaps(edit assigned, goal.by_priority(piece.indexes(), down_to), goal)
   assigned
 }
 
@@ -173,29 +170,21 @@ type Seat { note: Size, demand: Size }
 // There's a demand for each note, and after those come the reserves'.
 type Search { paths: List<Path>, demands: List<Demand>, reserves: List<Reserve> = [] }
 
-pub fn priority(note: Note, voices: Size, minimum: Int) -> Priority {
-  if note.is_optional { :optional } else if voices < minimum { :short } else { :covered }
-}
-
 // Notes get singers only once all those of a higher priority have theirs.
-fn choose_paths(
-  choir: Choir,
-  notes: [Note],
-  voices: [Size],
-  minimum: Int,
-  down_to: Priority,
-) -> List<Path> {
-  var search = Search(choir, notes), settled = List<Size>()
+fn choose_paths(passage: [Size], goal: Goal, down_to: Priority) -> List<Path> {
+  notes = passage.map(index => goal.piece.notes[index])
+  voices = passage.map(index => goal.voices[index])
+  var search = Search(goal.choir, notes), settled = List<Size>()
   for level in Priority.all {
     var added = List<Size>()
-    for position, note in notes {
-      if priority(note, voices[position], minimum) != level { continue }
+    for position, index in passage {
+      if goal.priority(index) != level { continue }
       search.demands[position].lacking = voices[position]
       added.push(position)
     }
 
     if level == :reserved {
-      added = search.add_reserves(choir, Score(none, notes), voices, minimum)
+      added = search.add_reserves(goal.choir, Score(none, notes), voices, goal.minimum)
     }
 
     search = improved(search, settled)

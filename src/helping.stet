@@ -4,9 +4,8 @@
 // this search never starts a passage afresh, as the one in ./assignments does. It adds a voice at a
 // time by moving a few singers nearby, and a hard spot costs the rest of the piece nothing.
 import random
-import ./assignments { Priority, priority }
-import ./coverage { Coverage }
 import ./division { able_singers, can_sing, fill_most }
+import ./goal { Goal, Priority }
 import ./idle
 import ./score { Note, Score }
 import ./singers { Choir }
@@ -36,41 +35,39 @@ type Reach = nobody | own_section | helpers_too
 type Move { singer: Size, post: Size }
 
 // Completes the suggestions for `passages`, whose notes have singers of their own sections so far.
+// `alone` has the required notes' counts with no help.
 pub fn complete(
   edit assigned: List<List<Size>>,
   passages: [List<Size>],
-  piece: Score,
-  choir: Choir,
-  counts: Coverage,
+  goal: Goal,
+  alone: [Size],
   down_to: Priority,
 ) {
-  var plan = Plan(piece, choir, assigned), left_open = Set<Size>()
+  var plan = Plan(goal.piece, goal.choir, assigned), left_open = Set<Size>()
   linked = Set.of(passages.flat_map(passage => passage))
   for level in Priority.all {
-    if level == :reserved { plan.add_reserves(linked, counts) }
+    if level == :reserved { plan.add_reserves(linked, goal) }
     held_up = Set.of(
       passages
         .filter(passage => passage.any(note => left_open.has(note)))
         .flat_map(passage => passage)
     )
-    group = linked.keys()
-      .filter(note => priority(piece.notes[note], counts.voices[note], counts.minimum) == level)
-      .sorted()
+    group = linked.keys().filter(note => goal.priority(note) == level).sorted()
     notes =
       group.filter(note => not held_up.has(note) and not plan.competes_with_any(note, left_open))
 
     // No helper is asked until the sections have done what they can.
     for note in notes {
-      own = if level == :optional { counts.voices[note] } else { counts.alone[note] }
+      own = if level == :optional { goal.voices[note] } else { alone[note] }
       plan.fill(note, own, :own_section)
     }
 
     for note in notes {
-      plan.fill(note, counts.voices[note], :helpers_too)
-      if level == :covered { plan.pass_gap_to_held_notes(note, counts.minimum) }
+      plan.fill(note, goal.voices[note], :helpers_too)
+      if level == :covered { plan.pass_gap_to_held_notes(note, goal.minimum) }
     }
 
-    if level is :covered | :short { left_open.extend(plan.close_gaps(group, counts)) }
+    if level is :covered | :short { left_open.extend(plan.close_gaps(group, goal)) }
     if level == down_to { break }
   }
 
@@ -129,15 +126,15 @@ fn Plan.toggle(edit self, move: Move) {
 
 // Wherever the required notes could use more voices than they've been given, a reserve holds their
 // fullest division. Its rivals are the optional notes, which so get only singers who can be spared.
-fn Plan.add_reserves(edit self, linked: Set<Size>, counts: Coverage) {
+fn Plan.add_reserves(edit self, linked: Set<Size>, goal: Goal) {
   notes = @piece.notes
   end = notes.map(note => note.end).max() else return
-  most: Size = min(counts.minimum, @choir.singers.size)
+  most: Size = min(goal.minimum, @choir.singers.size)
   var tick: Size = 0
   while tick < end {
     chord = @piece.chord_at(tick).filter(note => linked.has(note))
     tick = @piece.next_change(tick, end)
-    optional = chord.filter(note => notes[note].is_optional and counts.voices[note] > 0)
+    optional = chord.filter(note => notes[note].is_optional and goal.voices[note] > 0)
     if optional.is_empty() { continue }
 
     required = chord.filter(note => not notes[note].is_optional)
@@ -243,23 +240,23 @@ fn length(note: Note) -> Int { note.end - note.start }
 
 // Gives open required notes to the free singers of their sections, including helpers who can be
 // relieved. Returns the notes that are still open.
-fn Plan.close_gaps(edit self, notes: [Size], counts: Coverage) -> List<Size> {
-  open = @use_idle(notes, counts)
+fn Plan.close_gaps(edit self, notes: [Size], goal: Goal) -> List<Size> {
+  open = @use_idle(notes, goal)
   if not open.is_empty() { @relieve_helpers() }
-  @use_idle(open, counts)
+  @use_idle(open, goal)
 }
 
-fn Plan.use_idle(edit self, notes: [Size], counts: Coverage) -> List<Size> {
-  if notes.all(note => @posts[note].voices == counts.voices[note]) { return [] }
+fn Plan.use_idle(edit self, notes: [Size], goal: Goal) -> List<Size> {
+  if notes.all(note => @posts[note].voices == goal.voices[note]) { return [] }
   var assigned = @piece.indexes().map(note => @singers_on(note))
-  idle.fill_gaps(edit assigned, notes, @piece, @choir, counts)
+  idle.fill_gaps(edit assigned, notes, goal)
   for note in notes {
     for singer in assigned[note] {
       if not @posts[note].is_on[singer] { @toggle(Move { singer, post: note }) }
     }
   }
 
-  notes.filter(note => @posts[note].voices < counts.voices[note])
+  notes.filter(note => @posts[note].voices < goal.voices[note])
 }
 
 // Replaces helpers with free singers of the notes' own sections. A helper who's relieved may in

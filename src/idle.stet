@@ -1,6 +1,6 @@
 // Gives the notes that a search has left open to singers who'd otherwise stand idle.
-import ./coverage { Coverage, Minimum }
 import ./division { can_sing, fill_most }
+import ./goal { Goal }
 import ./score { Note, Score }
 import ./singers { Choir, Singer }
 
@@ -28,68 +28,55 @@ spec fn sings_during(assigned: [List<Size>], singer: Size, note: Note, piece: Sc
   }
 }
 
+spec fn wastes_nobody_if_required(assigned: [List<Size>], index: Int, goal: Goal) -> Bool {
+  goal.piece.notes.get(index) is some(note)
+    and (note.is_optional or wastes_nobody(assigned, index, goal.piece, goal.choir, goal.voices))
+}
+
 // Adds free singers of their own sections to `notes`, in that order, and moves nobody.
-pub fn fill_gaps(
-  edit assigned: List<List<Size>>,
-  notes: [Size],
-  piece: Score,
-  choir: Choir,
-  counts: Coverage,
-) {
-  require assigned.size == piece.notes.size == counts.voices.size
-  claim every index in notes {
-    piece.notes.get(index) is some(note)
-      and (note.is_optional or wastes_nobody(assigned, index, piece, choir, counts.voices))
-  }
+pub fn fill_gaps(edit assigned: List<List<Size>>, notes: [Size], goal: Goal) {
+  require assigned.size == goal.piece.notes.size == goal.voices.size
+  claim every index in notes { wastes_nobody_if_required(assigned, index, goal) }
 
   for done, index in notes {
-    invariant assigned.size == piece.notes.size
-    invariant every at in 0..done {
-      piece.notes.get(notes[at]) is some(note)
-        and (note.is_optional or wastes_nobody(assigned, notes[at], piece, choir, counts.voices))
-    }
+    invariant assigned.size == goal.piece.notes.size
+    invariant every at in 0..done { wastes_nobody_if_required(assigned, notes[at], goal) }
 
-    if assigned[index].size < counts.voices[index] {
-      assigned[index] += free_singers(assigned, index, piece, choir, counts)
+    if assigned[index].size < goal.voices[index] {
+      assigned[index] += free_singers(assigned, index, goal)
     }
   }
 }
 
 // Returns as many free singers of a note's section as it has room for.
-fn free_singers(
-  assigned: [List<Size>],
-  index: Size,
-  piece: Score,
-  choir: Choir,
-  counts: Coverage,
-) -> List<Size> {
-  require index < assigned.size == piece.notes.size and index < counts.voices.size
-  claim piece.notes[index].is_optional
-    or assigned[index].size + result.size >= counts.voices[index]
-    or every number, singer in choir.singers {
-      if singer.is_in(piece.notes[index].section) and can_sing(singer, piece.notes[index]) {
-        result.has(number) or sings_during(assigned, number, piece.notes[index], piece)
+fn free_singers(assigned: [List<Size>], index: Size, goal: Goal) -> List<Size> {
+  require index < assigned.size == goal.piece.notes.size and index < goal.voices.size
+
+  spec gap = goal.piece.notes[index]
+  claim gap.is_optional
+    or assigned[index].size + result.size >= goal.voices[index]
+    or every number, singer in goal.choir.singers {
+      if singer.is_in(gap.section) and can_sing(singer, gap) {
+        result.has(number) or sings_during(assigned, number, gap, goal.piece)
       }
     }
 
-  note = piece.notes[index]
-  neighbors = piece.overlapping(note)
+  note = goal.piece.notes[index]
+  neighbors = goal.piece.overlapping(note)
   open_required = neighbors.filter(
-    other => not piece.notes[other].is_optional and assigned[other].size < counts.voices[other]
+    other => not goal.piece.notes[other].is_optional and assigned[other].size < goal.voices[other]
   )
   var found = List<Size>()
-  for number, singer in choir.singers {
-    if assigned[index].size + found.size >= counts.voices[index] { break }
+  for number, singer in goal.choir.singers {
+    if assigned[index].size + found.size >= goal.voices[index] { break }
     if not (singer.is_in(note.section) and can_sing(singer, note)) { continue }
     if neighbors.any(other => assigned[other].has(number)) { continue }
-    if note.is_optional and open_required.any(other => can_sing(singer, piece.notes[other])) {
+    if note.is_optional and open_required.any(other => can_sing(singer, goal.piece.notes[other])) {
       continue
     }
 
     found.push(number)
-    if note.is_optional and not are_spare(found, note, assigned, piece, choir, counts.minimum) {
-      found.pop()
-    }
+    if note.is_optional and not are_spare(found, note, assigned, goal) { found.pop() }
   }
 
   found
@@ -97,34 +84,29 @@ fn free_singers(
 
 // Whether the required notes can do as well without `newcomers` and those who are on optional
 // notes, at every moment of `note`.
-fn are_spare(
-  newcomers: [Size],
-  note: Note,
-  assigned: [List<Size>],
-  piece: Score,
-  choir: Choir,
-  minimum: Minimum,
-) -> Bool {
-  most: Size = min(minimum, choir.singers.size)
+fn are_spare(newcomers: [Size], note: Note, assigned: [List<Size>], goal: Goal) -> Bool {
+  most: Size = min(goal.minimum, goal.choir.singers.size)
   var tick = note.start
   while tick < note.end {
-    chord = piece.chord_at(tick)
-    tick = piece.next_change(tick, note.end)
-    required = chord.filter(index => not piece.notes[index].is_optional)
+    chord = goal.piece.chord_at(tick)
+    tick = goal.piece.next_change(tick, note.end)
+    required = chord.filter(index => not goal.piece.notes[index].is_optional)
     seats = required.map(_ => most)
-    missing = fill_most(choir, piece.notes, required, seats).missing.sum()
+    missing = fill_most(goal.choir, goal.piece.notes, required, seats).missing.sum()
 
     // Usually they do that well with the singers that they have, which saves most of the work.
     if required.sum(index => most - assigned[index].size) == missing { continue }
 
-    optional = chord.filter(index => piece.notes[index].is_optional)
+    optional = chord.filter(index => goal.piece.notes[index].is_optional)
     taken = Set.of(optional.flat_map(index => assigned[index]) + newcomers)
     var left = List<Singer>()
-    for number, singer in choir.singers {
+    for number, singer in goal.choir.singers {
       if not taken.has(number) { left.push(singer) }
     }
 
-    if fill_most(Choir(left), piece.notes, required, seats).missing.sum() > missing { return false }
+    if fill_most(Choir(left), goal.piece.notes, required, seats).missing.sum() > missing {
+      return false
+    }
   }
 
   true

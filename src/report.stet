@@ -8,6 +8,7 @@ import ./beats { beats_text, ticks_per_beat }
 import ./coverage { Coverage, Minimum, assess }
 import ./division { can_sing }
 import ./ensemble { Roster }
+import ./goal { Priority }
 import ./score { Note, Score }
 import ./singers { Choir, Section, Singer }
 
@@ -21,7 +22,7 @@ pub fn Report.render(self, with_assignments: Bool) -> Text {
   claim ends_with_verdict(result, @coverage.short_required.size, @coverage.helped.size)
 
   // The cautions are only about covered notes, which are much the quickest to assign.
-  down_to: assignments.Priority = if with_assignments { :optional } else { :covered }
+  down_to: Priority = if with_assignments { :optional } else { :covered }
   assigned = assignments.suggest(@piece, @choir, @coverage, down_to)
   blocks = [
     @heading(),
