@@ -2,21 +2,14 @@
 //
 // Where notes overlap unevenly that's a hard scheduling problem, and this search can miss an
 // answer. So it never decides whether a piece passes.
-import random
 import ./coverage { Coverage, Minimum }
-import ./division { able_singers, can_sing, divide, fill_most }
+import ./division { able_singers, can_sing, divide }
 import ./goal { Goal, Priority }
-import ./helping
+import ./help_search
 import ./idle
-import ./score { Note, Score }
+import ./score { Score }
+import ./section_search
 import ./singers { Choir }
-
-// A passage with no answer costs this many rounds. More would miss fewer answers.
-const max_rounds = 1100
-
-// While urgency grows by ones, the singer who has the least to give up is always the first to move,
-// even if that never helps. After this many rounds it grows faster, so that others get a turn.
-const patient_rounds = 1000
 
 // Returns the indexes of each note's singers, who are at most as many as its voices. Notes of a
 // lower priority than `down_to` get nobody.
@@ -48,10 +41,7 @@ pub fn suggest(
     }
 
     last: Priority = if is_linked { :covered } else { down_to }
-    for path in choose_paths(passage, own, last) {
-      for position in path.sung { assigned[passage[position]].push(path.singer) }
-    }
-
+    section_search.assign(edit assigned, [passage], own, last)
     if is_linked { linked.push(passage) }
   }
 
@@ -60,7 +50,7 @@ pub fn suggest(
     covered_alone = piece.indexes().filter(index => counts.alone[index] == counts.minimum)
     idle.fill_gaps(edit assigned, covered_alone, goal)
     found_alone = assigned.map(singers => singers.size)
-    helping.complete(edit assigned, linked, goal, counts.alone, down_to)
+    help_search.complete(edit assigned, linked, goal, counts.alone, down_to)
     if down_to == :optional {
       undo_needless_help(edit assigned, found_alone, piece, choir, counts)
     }
@@ -85,7 +75,7 @@ fn passages(piece: Score) -> List<List<Size>> {
   found
 }
 
-// The search in ./helping only moves a few singers, so it may borrow one for the sake of an
+// The search in ./help_search only moves a few singers, so it may borrow one for the sake of an
 // optional note where the section could have regrouped. Wherever it has named a helper, this takes
 // the suggestions that there'd be if nobody helped, so long as those fill every note.
 fn undo_needless_help(
@@ -145,184 +135,4 @@ fn entangled_with(first: Size, piece: Score, choir: Choir) -> List<Size> {
   }
 
   found.keys().sorted()
-}
-
-// One singer's way through a passage. Notes go by their positions in the passage from here on.
-type Path {
-  singer: Size,
-  can_sing: List<Bool>,
-  sung: List<Size> = [],
-  kept_for: List<Size> = [],  // her demands in the reserves
-}
-
-type Demand {
-  next: Size,  // the first note that starts once this one has ended
-  lacking: Size = 0,
-  urgency: Int = 1,
-}
-
-// A stretch in which the required notes could use more voices than their counts. It has a demand
-// for each of them, as in their fullest division. Anyone who isn't on one of the `optional` notes
-// can meet those, so once they're met, the optional notes have only singers who can be spared.
-type Reserve { seats: List<Seat>, optional: List<Size> }
-type Seat { note: Size, demand: Size }
-
-// There's a demand for each note, and after those come the reserves'.
-type Search { paths: List<Path>, demands: List<Demand>, reserves: List<Reserve> = [] }
-
-// Notes get singers only once all those of a higher priority have theirs.
-fn choose_paths(passage: [Size], goal: Goal, down_to: Priority) -> List<Path> {
-  notes = passage.map(index => goal.piece.notes[index])
-  voices = passage.map(index => goal.voices[index])
-  var search = Search(goal.choir, notes), settled = List<Size>()
-  for level in Priority.all {
-    var added = List<Size>()
-    for position, index in passage {
-      if goal.priority(index) != level { continue }
-      search.demands[position].lacking = voices[position]
-      added.push(position)
-    }
-
-    if level == :reserved {
-      added = search.add_reserves(goal.choir, Score(none, notes), voices, goal.minimum)
-    }
-
-    search = improved(search, settled)
-    if search.lacking() > 0 or level == down_to { break }
-    settled += added
-  }
-
-  search.paths
-}
-
-fn Search.new(choir: Choir, notes: [Note]) -> Search {
-  var paths = List<Path>()
-  for index, singer in choir.singers {
-    if notes.any(note => can_sing(singer, note)) {
-      paths.push(Path { singer: index, can_sing: notes.map(note => can_sing(singer, note)) })
-    }
-  }
-
-  demands = notes.map(note => Demand { next: notes.partition_point(each => each.start < note.end) })
-  Search { paths, demands }
-}
-
-// Returns the demands that it adds.
-fn Search.add_reserves(
-  edit self,
-  choir: Choir,
-  passage: Score,
-  voices: [Size],
-  minimum: Int,
-) -> List<Size> {
-  var added = List<Size>(), tick = passage.notes[0].start
-  end = passage.notes.map(note => note.end).max() else panic("a passage has notes")
-  while tick < end {
-    chord = passage.chord_at(tick)
-    tick = passage.next_change(tick, end)
-    optional = chord.filter(note => passage.notes[note].is_optional and voices[note] > 0)
-    if optional.is_empty() { continue }
-
-    required = chord.filter(note => not passage.notes[note].is_optional)
-    most: Size = min(minimum, choir.singers.size)
-    missing = fill_most(choir, passage.notes, required, required.map(_ => most)).missing
-    if missing.sum(count => most - count) == required.sum(note => voices[note]) { continue }
-
-    var seats = List<Seat>()
-    for at, note in required {
-      seats.push(Seat { note, demand: @demands.size })
-      added.push(@demands.size)
-      @demands.push(Demand { next: @demands[note].next, lacking: most - missing[at] })
-    }
-
-    @reserves.push(Reserve { seats, optional })
-  }
-
-  added
-}
-
-fn Search.lacking(self) -> Int { @demands.sum(demand => demand.lacking) }
-
-// In each round, every singer takes the most urgent path that the others leave her. A note that's
-// still lacking grows more urgent, until it draws someone away from one that others can fill.
-// Returns the best state that it saw in which the `settled` notes lack nobody.
-fn improved(take search: Search, settled: [Size]) -> Search {
-  var best = copy search, rng = random.new(1)
-  for round in 0..max_rounds {
-    if best.lacking() == 0 { break }
-    for edit path in search.paths { path.choose_again(edit search.demands, search.reserves) }
-    keeps_settled = settled.all(position => search.demands[position].lacking == 0)
-    if keeps_settled and search.lacking() < best.lacking() { best = search }
-    for edit demand in search.demands {
-      if demand.lacking > 0 { demand.urgency += 1 + max(round - patient_rounds, 0) }
-    }
-
-    // In a fixed order, the same few singers can chase each other forever.
-    rng.shuffle(edit search.paths)
-  }
-
-  best
-}
-
-// Takes the notes of the greatest total worth that don't overlap (weighted interval scheduling),
-// and a seat in each reserve where those leave her off the optional notes.
-fn Path.choose_again(edit self, edit demands: List<Demand>, reserves: [Reserve]) {
-  for position in @sung { demands[position].lacking += 1 }
-  for position in @kept_for { demands[position].lacking += 1 }
-  @sung.clear()
-  @kept_for.clear()
-
-  // A note is worth its urgency, less that of the seats which she'd give up for it. Most passages
-  // have no reserves, so that list is only made if there's a seat.
-  notes = @can_sing.size
-  var forgone = List<Int>()
-  choices = reserves.map(reserve => @most_urgent(reserve, demands))
-  for index, choice in choices {
-    seat = choice else continue
-    forgone.grow_to(notes, 0)
-    for note in reserves[index].optional { forgone[note] += demands[seat].urgency }
-  }
-
-  var best_from = List.filled(notes + 1, 0)
-  for position, demand in reverse demands[..notes] {
-    best_from[position] = best_from[position + 1]
-    if @can_sing[position] and demand.lacking > 0 {
-      worth = demand.urgency - (forgone.get(position) else 0)
-      best_from[position] = max(best_from[position], worth + best_from[demand.next])
-    }
-  }
-
-  var at = 0
-  while at < notes {
-    if best_from[at] == best_from[at + 1] {
-      at += 1
-    } else {
-      @sung.push(at)
-      demands[at].lacking -= 1
-      at = demands[at].next
-    }
-  }
-
-  for index, choice in choices {
-    seat = choice else continue
-    if reserves[index].optional.any(note => @sings(note)) { continue }
-    @kept_for.push(seat)
-    demands[seat].lacking -= 1
-  }
-}
-
-// Returns the most urgent of a reserve's demands that she could help to meet.
-fn Path.most_urgent(self, reserve: Reserve, demands: [Demand]) -> Size? {
-  var best: Size? = none
-  for seat in reserve.seats {
-    if demands[seat.demand].lacking == 0 or not @can_sing[seat.note] { continue }
-    if best is some(other) and demands[other].urgency >= demands[seat.demand].urgency { continue }
-    best = seat.demand
-  }
-
-  best
-}
-
-fn Path.sings(self, note: Size) -> Bool {
-  @sung.get(@sung.partition_point(each => each < note)) == note
 }

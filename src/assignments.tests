@@ -1,3 +1,4 @@
+import random
 import server/scenarios { CommandResult }
 import ./checker { draw_input, table_rows }
 import ./coverage { Minimum, assess }

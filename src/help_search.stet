@@ -1,8 +1,8 @@
 // Suggests singers for the sections that give or get help.
 //
 // Between them, such sections may hold one note or another from the first measure to the last. So
-// this search never starts a passage afresh, as the one in ./assignments does. It adds a voice at a
-// time by moving a few singers nearby, and a hard spot costs the rest of the piece nothing.
+// this search never starts a passage afresh, as the one in ./section_search does. It adds a voice
+// at a time by moving a few singers nearby, and a hard spot costs the rest of the piece nothing.
 import random
 import ./division { able_singers, can_sing, fill_most }
 import ./goal { Goal, Priority }
