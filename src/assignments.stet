@@ -1,7 +1,7 @@
 // Suggests who sings each note, such that everyone stays on a note until it ends.
 //
-// Where notes overlap unevenly that's a hard scheduling problem, and this search can miss an
-// answer. So it never decides whether a piece passes.
+// `suggest` has the steps in order. Its two searches can miss an answer, so they never decide
+// whether a piece passes.
 import ./coverage { Coverage, Minimum }
 import ./division { able_singers, can_sing, divide }
 import ./goal { Goal, Priority }
@@ -29,39 +29,38 @@ pub fn suggest(
   }
 
   goal = Goal { piece, choir, voices: counts.voices, minimum: counts.minimum }
-  var assigned = piece.notes.map(_ => List<Size>()), linked = List<List<Size>>()
   unhelped = choir.without_help()
-  for passage in passages(piece) {
-    // A section that gives or gets help starts from the notes that it covers alone.
+  var assigned = piece.notes.map(_ => List<Size>())
+  var separate = List<List<Size>>(), linked = List<List<Size>>()
+  for passage in passages_of(piece) {
     is_linked = choir.has_helpers and choir.is_linked(piece.notes[passage[0]].section)
-    own = Goal {
-      ..goal,
-      choir: unhelped,
-      voices: if is_linked { counts.alone } else { counts.voices },
-    }
-
-    last: Priority = if is_linked { :covered } else { down_to }
-    section_search.assign(edit assigned, [passage], own, last)
-    if is_linked { linked.push(passage) }
+    if is_linked { linked.push(passage) } else { separate.push(passage) }
   }
 
-  if not linked.is_empty() {
-    // At this point the covered notes get just what they would if nobody helped.
-    covered_alone = piece.indexes().filter(index => counts.alone[index] == counts.minimum)
-    idle.fill_gaps(edit assigned, covered_alone, goal)
-    found_alone = assigned.map(singers => singers.size)
-    help_search.complete(edit assigned, linked, goal, counts.alone, down_to)
-    if down_to == :optional {
-      undo_needless_help(edit assigned, found_alone, piece, choir, counts)
-    }
+  // 1. A section that neither gives nor gets help needs only the section search.
+  section_search.assign(edit assigned, separate, Goal { ..goal, choir: unhelped }, down_to)
+
+  // 2. The others start from the notes that they cover alone, so that help only adds to those.
+  alone = Goal { ..goal, choir: unhelped, voices: counts.alone }
+  assign_without_help(edit assigned, linked, alone, :covered)
+  found_alone = assigned.map(singers => singers.size)
+
+  // 3. The search with helpers does the rest of their notes.
+  help_search.complete(edit assigned, linked, goal, counts.alone, down_to)
+
+  // 4. That search only moves a few singers, so it may borrow one for the sake of an optional note
+  // where the section could have regrouped.
+  if down_to == :optional {
+    undo_needless_help(edit assigned, notes_of(linked), found_alone, goal, unhelped)
   }
 
+  // 5. Either search may have left a note open while someone is free for it.
   idle.fill_gaps(edit assigned, goal.by_priority(piece.indexes(), down_to), goal)
   assigned
 }
 
 // Splits each section's notes wherever none is being held, since its singers can regroup there.
-fn passages(piece: Score) -> List<List<Size>> {
+fn passages_of(piece: Score) -> List<List<Size>> {
   var found = List<List<Size>>()
   for _, indexes in piece.indexes().group_by(index => piece.notes[index].section.key) {
     var held_until = 0
@@ -75,29 +74,42 @@ fn passages(piece: Score) -> List<List<Size>> {
   found
 }
 
-// The search in ./help_search only moves a few singers, so it may borrow one for the sake of an
-// optional note where the section could have regrouped. Wherever it has named a helper, this takes
-// the suggestions that there'd be if nobody helped, so long as those fill every note.
+fn notes_of(passages: [List<Size>]) -> List<Size> { passages.flat_map(passage => passage).sorted() }
+
+// Steps 1 and 5 of `suggest`, which are all that it does for a choir in which nobody helps.
+fn assign_without_help(
+  edit assigned: List<List<Size>>,
+  passages: [List<Size>],
+  goal: Goal,
+  down_to: Priority,
+) {
+  section_search.assign(edit assigned, passages, goal, down_to)
+  idle.fill_gaps(edit assigned, goal.by_priority(notes_of(passages), down_to), goal)
+}
+
+// Wherever one of `notes` has a helper, this takes the suggestions that there'd be if nobody
+// helped, so long as those fill every note. `found_alone` has each note's voices before any help.
 fn undo_needless_help(
   edit assigned: List<List<Size>>,
+  notes: [Size],
   found_alone: [Int],
-  piece: Score,
-  choir: Choir,
-  counts: Coverage,
+  goal: Goal,
+  unhelped: Choir,
 ) {
-  unhelped = choir.without_help()
+  piece = goal.piece
   var seen = Set<Size>()
-  for first, note in piece.notes {
+  for first in notes {
     if seen.has(first) { continue }
-    if assigned[first].all(singer => choir.singers[singer].is_in(note.section)) { continue }
-    indexes = entangled_with(first, piece, choir)
+    section = piece.notes[first].section
+    if assigned[first].all(singer => goal.choir.singers[singer].is_in(section)) { continue }
+    indexes = entangled_with(first, piece, goal.choir)
     seen.extend(indexes)
 
     // A search that fails is slow, so there's none if a note is known to fall short.
     required = indexes.filter(index => not piece.notes[index].is_optional)
-    if required.any(index => found_alone[index] < counts.minimum) { continue }
+    if required.any(index => found_alone[index] < goal.minimum) { continue }
     stretch = Score(none, indexes.map(index => piece.notes[index]))
-    own = fill_completely(stretch, unhelped, counts.minimum) else continue
+    own = fill_completely(stretch, unhelped, goal.minimum) else continue
     for position, index in indexes { assigned[index] = own[position] }
   }
 }
@@ -110,9 +122,9 @@ fn fill_completely(piece: Score, unhelped: Choir, minimum: Minimum) -> List<List
     if divide(unhelped, piece.notes, piece.chord_at(note.start), voices) is none { return none }
   }
 
-  alone = piece.notes.map(note => Size(if note.is_optional { 0 } else { minimum }))
-  counts = Coverage { minimum, voices, alone, short_required: [], short_optional: [], helped: [] }
-  assigned = suggest(piece, unhelped, counts)
+  goal = Goal { piece, choir: unhelped, voices, minimum }
+  var assigned = piece.notes.map(_ => List<Size>())
+  assign_without_help(edit assigned, passages_of(piece), goal, :optional)
   if assigned.all(singers => singers.size == minimum) { assigned } else { none }
 }
 

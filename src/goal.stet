@@ -17,6 +17,5 @@ pub fn Goal.priority(self, note: Size) -> Priority {
 
 // Returns those of `notes` that aren't of a lower priority than `down_to`, with the highest first.
 pub fn Goal.by_priority(self, notes: [Size], down_to: Priority) -> List<Size> {
-  ranks = @piece.indexes().map(note => Int(@priority(note)))
-  notes.filter(note => ranks[note] <= Int(down_to)).sorted_by(note => ranks[note])
+  notes.filter(note => Int(@priority(note)) <= Int(down_to)).sorted_by(note => Int(@priority(note)))
 }

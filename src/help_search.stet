@@ -43,6 +43,7 @@ pub fn complete(
   alone: [Size],
   down_to: Priority,
 ) {
+  if passages.is_empty() { return }
   var plan = Plan(goal.piece, goal.choir, assigned), left_open = Set<Size>()
   linked = Set.of(passages.flat_map(passage => passage))
   for level in Priority.all {
