@@ -6,7 +6,6 @@
 import random
 import ./division { able_singers, can_sing, fill_most }
 import ./goal { Goal, Priority }
-import ./idle
 import ./score { Note, Score }
 import ./singers { Choir }
 
@@ -68,7 +67,7 @@ pub fn complete(
       if level == :covered { plan.pass_gap_to_held_notes(note, goal.minimum) }
     }
 
-    if level is :covered | :short { left_open.extend(plan.close_gaps(group, goal)) }
+    if level is :covered | :short { left_open.extend(plan.close_gaps(group, goal.voices)) }
     if level == down_to { break }
   }
 
@@ -241,23 +240,30 @@ fn length(note: Note) -> Int { note.end - note.start }
 
 // Gives open required notes to the free singers of their sections, including helpers who can be
 // relieved. Returns the notes that are still open.
-fn Plan.close_gaps(edit self, notes: [Size], goal: Goal) -> List<Size> {
-  open = @use_idle(notes, goal)
-  if not open.is_empty() { @relieve_helpers() }
-  @use_idle(open, goal)
+fn Plan.close_gaps(edit self, notes: [Size], voices: [Size]) -> List<Size> {
+  for note in notes { @add_free_singers(note, voices[note]) }
+  open = notes.filter(note => @posts[note].voices < voices[note])
+  if open.is_empty() { return [] }
+
+  // Relief comes second, since it could take the very singers who are free for these notes.
+  @relieve_helpers()
+  for note in open { @add_free_singers(note, voices[note]) }
+  open.filter(note => @posts[note].voices < voices[note])
 }
 
-fn Plan.use_idle(edit self, notes: [Size], goal: Goal) -> List<Size> {
-  if notes.all(note => @posts[note].voices == goal.voices[note]) { return [] }
-  var assigned = @piece.indexes().map(note => @singers_on(note))
-  idle.fill_gaps(edit assigned, notes, goal)
-  for note in notes {
-    for singer in assigned[note] {
-      if not @posts[note].is_on[singer] { @toggle(Move { singer, post: note }) }
-    }
-  }
+// They're taken in the choir's order, as in ./idle.
+fn Plan.add_free_singers(edit self, note: Size, wanted: Size) {
+  room = wanted - @posts[note].voices
+  if room <= 0 { return }
+  for singer in @free_for(note).sorted().first_items(room) { @toggle(Move { singer, post: note }) }
+}
 
-  notes.filter(note => @posts[note].voices < goal.voices[note])
+// Returns the singers of a note's section who could take it, and have no note while it lasts.
+fn Plan.free_for(self, note: Size) -> List<Size> {
+  @posts[note].able.filter(
+    singer => @may_ask(singer, note, :own_section)
+      and @posts[note].rivals.all(rival => @is_reserve(rival) or not @posts[rival].is_on[singer])
+  )
 }
 
 // Replaces helpers with free singers of the notes' own sections. A helper who's relieved may in
@@ -276,10 +282,7 @@ fn Plan.relieve_helpers(edit self) {
 }
 
 fn Plan.try_relieve(edit self, helper: Size, note: Size) -> Bool {
-  free = @posts[note].able.filter(
-    singer => @may_ask(singer, note, :own_section)
-      and @posts[note].rivals.all(rival => @is_reserve(rival) or not @posts[rival].is_on[singer])
-  )
+  free = @free_for(note)
   @toggle(Move { singer: helper, post: note })
   for singer in free {
     if @try_place(singer, note, :nobody) { return true }
