@@ -4,8 +4,9 @@
 // this search never starts a passage afresh, as the one in ./section_search does. It adds a voice
 // at a time by moving a few singers nearby, and a hard spot costs the rest of the piece nothing.
 import random
-import ./division { able_singers, can_sing, fill_most }
+import ./division { able_singers, can_sing }
 import ./goal { Goal, Priority }
+import ./reserves { reserve_for }
 import ./score { Note, Score }
 import ./singers { Choir }
 
@@ -124,32 +125,17 @@ fn Plan.toggle(edit self, move: Move) {
   post.voices += if post.is_on[move.singer] { 1 } else { -1 }
 }
 
-// Wherever the required notes could use more voices than they've been given, a reserve holds their
-// fullest division. Its rivals are the optional notes, which so get only singers who can be spared.
+// Each required note of a reserve gets a post, with the singers that it could use. Its rivals are
+// the optional notes, which so get only singers who can be spared.
 fn Plan.add_reserves(edit self, linked: Set<Size>, goal: Goal) {
-  notes = @piece.notes
-  end = notes.map(note => note.end).max() else return
-  most: Size = min(goal.minimum, @choir.singers.size)
-  var tick: Size = 0
-  while tick < end {
-    chord = @piece.chord_at(tick).filter(note => linked.has(note))
-    tick = @piece.next_change(tick, end)
-    optional = chord.filter(note => notes[note].is_optional and goal.voices[note] > 0)
-    if optional.is_empty() { continue }
-
-    required = chord.filter(note => not notes[note].is_optional)
-    fullest = fill_most(@choir, notes, required, required.map(_ => most))
-    if fullest.missing.sum(count => most - count) == required.sum(note => @posts[note].voices) {
-      continue
-    }
-
-    seats = List.filled_by(required.size, at => Size(@posts.size + at))
-    for note in optional { @posts[note].rivals += seats }
-    for at, note in required {
-      @add_post(note, rivals: optional + seats.filter(post => post != seats[at]))
-      for singer, sung in fullest.division {
-        if sung == note { @toggle(Move { singer, post: seats[at] }) }
-      }
+  for chord in goal.piece.chords() {
+    linked_notes = chord.filter(note => linked.has(note))
+    reserve = reserve_for(linked_notes, goal, note => @posts[note].voices) else continue
+    seats = List.filled_by(reserve.required.size, at => Size(@posts.size + at))
+    for note in reserve.optional { @posts[note].rivals += seats }
+    for at, note in reserve.required {
+      @add_post(note, rivals: reserve.optional + seats.filter(post => post != seats[at]))
+      for singer in reserve.singers_on(note) { @toggle(Move { singer, post: seats[at] }) }
     }
   }
 }

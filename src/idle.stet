@@ -1,8 +1,9 @@
 // Gives the notes that a search has left open to singers who'd otherwise stand idle.
-import ./division { can_sing, fill_most }
+import ./division { can_sing }
 import ./goal { Goal }
+import ./reserves { reserve_for }
 import ./score { Note, Score }
-import ./singers { Choir, Singer }
+import ./singers { Choir }
 
 // Whether a note has its count of `voices`, or else everyone in its section who could take it is
 // already singing at some moment of it. `assigned` has the indexes of each note's singers.
@@ -85,28 +86,10 @@ fn free_singers(assigned: [List<Size>], index: Size, goal: Goal) -> List<Size> {
 // Whether the required notes can do as well without `newcomers` and those who are on optional
 // notes, at every moment of `note`.
 fn are_spare(newcomers: [Size], note: Note, assigned: [List<Size>], goal: Goal) -> Bool {
-  most: Size = min(goal.minimum, goal.choir.singers.size)
-  var tick = note.start
-  while tick < note.end {
-    chord = goal.piece.chord_at(tick)
-    tick = goal.piece.next_change(tick, note.end)
-    required = chord.filter(index => not goal.piece.notes[index].is_optional)
-    seats = required.map(_ => most)
-    missing = fill_most(goal.choir, goal.piece.notes, required, seats).missing.sum()
-
-    // Usually they do that well with the singers that they have, which saves most of the work.
-    if required.sum(index => most - assigned[index].size) == missing { continue }
-
-    optional = chord.filter(index => goal.piece.notes[index].is_optional)
-    taken = Set.of(optional.flat_map(index => assigned[index]) + newcomers)
-    var left = List<Singer>()
-    for number, singer in goal.choir.singers {
-      if not taken.has(number) { left.push(singer) }
-    }
-
-    if fill_most(Choir(left), goal.piece.notes, required, seats).missing.sum() > missing {
-      return false
-    }
+  for chord in goal.piece.chords_during(note) {
+    reserve = reserve_for(chord, goal, index => assigned[index].size) else continue
+    taken = Set.of(reserve.optional.flat_map(index => assigned[index]) + newcomers)
+    if not reserve.can_spare(taken) { return false }
   }
 
   true

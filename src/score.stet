@@ -82,3 +82,23 @@ pub fn Score.next_change(self, tick: Size, limit: Size) -> Size {
   for index in @chord_at(tick) { next = min(next, @notes[index].end) }
   next
 }
+
+// Goes through a stretch of a piece, with a chord for each moment at which a note starts or ends.
+pub type Chords { piece: read Score, tick: Size, end: Size }
+
+pub Chords is Iterator {
+  fn next(edit self) -> List<Size>? {
+    if @tick >= @end { return none }
+    chord = @piece.chord_at(@tick)
+    @tick = @piece.next_change(@tick, @end)
+    chord
+  }
+}
+
+pub fn Score.chords(self) -> Chords {
+  Chords { piece: self, tick: 0, end: @notes.map(note => note.end).max() else 0 }
+}
+
+pub fn Score.chords_during(self, note: Note) -> Chords {
+  Chords { piece: self, tick: note.start, end: note.end }
+}

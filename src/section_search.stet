@@ -3,8 +3,9 @@
 // Where notes overlap unevenly that's a hard scheduling problem. This search lets every singer
 // choose her notes again and again, and can miss an answer.
 import random
-import ./division { can_sing, fill_most }
+import ./division { can_sing }
 import ./goal { Goal, Priority }
+import ./reserves { reserve_for }
 import ./score { Note, Score }
 import ./singers { Choir }
 
@@ -29,14 +30,14 @@ type Demand {
   urgency: Int = 1,
 }
 
-// A stretch in which the required notes could use more voices than their counts. It has a demand
-// for each of them, as in their fullest division. Anyone who isn't on one of the `optional` notes
-// can meet those, so once they're met, the optional notes have only singers who can be spared.
-type Reserve { seats: List<Seat>, optional: List<Size> }
+// A reserve has a demand for each of its required notes, as in their fullest division. Anyone who
+// isn't on one of the `optional` notes can meet those, so once they're met, the optional notes have
+// only singers who can be spared.
+type ReservedSeats { seats: List<Seat>, optional: List<Size> }
 type Seat { note: Size, demand: Size }
 
 // There's a demand for each note, and after those come the reserves'.
-type Search { paths: List<Path>, demands: List<Demand>, reserves: List<Reserve> = [] }
+type Search { paths: List<Path>, demands: List<Demand>, reserves: List<ReservedSeats> = [] }
 
 // Gives singers to the notes of `passages`, which have none so far. Nobody in the choir may help,
 // since each passage is searched as if its singers had nothing else to do.
@@ -67,7 +68,8 @@ fn choose_paths(passage: [Size], goal: Goal, down_to: Priority) -> List<Path> {
     }
 
     if level == :reserved {
-      added = search.add_reserves(goal.choir, Score(none, notes), voices, goal.minimum)
+      excerpt = Score(none, notes)
+      added = search.add_reserves(Goal { ..goal, piece: excerpt, voices })
     }
 
     search = improved(search, settled)
@@ -91,34 +93,18 @@ fn Search.new(choir: Choir, notes: [Note]) -> Search {
 }
 
 // Returns the demands that it adds.
-fn Search.add_reserves(
-  edit self,
-  choir: Choir,
-  passage: Score,
-  voices: [Size],
-  minimum: Int,
-) -> List<Size> {
-  var added = List<Size>(), tick = passage.notes[0].start
-  end = passage.notes.map(note => note.end).max() else panic("a passage has notes")
-  while tick < end {
-    chord = passage.chord_at(tick)
-    tick = passage.next_change(tick, end)
-    optional = chord.filter(note => passage.notes[note].is_optional and voices[note] > 0)
-    if optional.is_empty() { continue }
-
-    required = chord.filter(note => not passage.notes[note].is_optional)
-    most: Size = min(minimum, choir.singers.size)
-    missing = fill_most(choir, passage.notes, required, required.map(_ => most)).missing
-    if missing.sum(count => most - count) == required.sum(note => voices[note]) { continue }
-
+fn Search.add_reserves(edit self, passage: Goal) -> List<Size> {
+  var added = List<Size>()
+  for chord in passage.piece.chords() {
+    reserve = reserve_for(chord, passage, note => passage.voices[note]) else continue
     var seats = List<Seat>()
-    for at, note in required {
+    for note in reserve.required {
       seats.push(Seat { note, demand: @demands.size })
       added.push(@demands.size)
-      @demands.push(Demand { next: @demands[note].next, lacking: most - missing[at] })
+      @demands.push(Demand { next: @demands[note].next, lacking: reserve.singers_on(note).size })
     }
 
-    @reserves.push(Reserve { seats, optional })
+    @reserves.push(ReservedSeats { seats, optional: reserve.optional })
   }
 
   added
@@ -149,7 +135,7 @@ fn improved(take search: Search, settled: [Size]) -> Search {
 
 // Takes the notes of the greatest total worth that don't overlap (weighted interval scheduling),
 // and a seat in each reserve where those leave her off the optional notes.
-fn Path.choose_again(edit self, edit demands: List<Demand>, reserves: [Reserve]) {
+fn Path.choose_again(edit self, edit demands: List<Demand>, reserves: [ReservedSeats]) {
   for position in @sung { demands[position].lacking += 1 }
   for position in @kept_for { demands[position].lacking += 1 }
   @sung.clear()
@@ -195,7 +181,7 @@ fn Path.choose_again(edit self, edit demands: List<Demand>, reserves: [Reserve])
 }
 
 // Returns the most urgent of a reserve's demands that she could help to meet.
-fn Path.most_urgent(self, reserve: Reserve, demands: [Demand]) -> Size? {
+fn Path.most_urgent(self, reserve: ReservedSeats, demands: [Demand]) -> Size? {
   var best: Size? = none
   for seat in reserve.seats {
     if demands[seat.demand].lacking == 0 or not @can_sing[seat.note] { continue }
