@@ -3,7 +3,7 @@
 // `suggest` has the steps in order. Its two searches can miss an answer, so they never decide
 // whether a piece passes.
 import ./coverage { Coverage, Minimum }
-import ./division { able_singers, can_sing, divide }
+import ./division { divide, share_a_singer }
 import ./goal { Goal, Priority }
 import ./help_search
 import ./idle
@@ -134,12 +134,10 @@ fn entangled_with(first: Size, piece: Score, choir: Choir) -> List<Size> {
   var found = Set.of([first]), unvisited: List<Size> = [first]
   while unvisited.pop() is some(index) {
     note = piece.notes[index]
-    able = able_singers(choir, note)
     for other in piece.overlapping(note) {
       if found.has(other) { continue }
       rival = piece.notes[other]
-      if rival.section.key == note.section.key
-          or able.any(singer => can_sing(choir.singers[singer], rival)) {
+      if rival.section.key == note.section.key or share_a_singer(choir, note, rival) {
         found.add(other)
         unvisited.push(other)
       }

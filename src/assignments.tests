@@ -2,6 +2,7 @@ import random
 import server/scenarios { CommandResult }
 import ./checker { draw_input, table_rows }
 import ./coverage { Minimum, assess }
+import ./division { can_sing }
 import ./main { Files }
 import ./model
 import ./planted { draw_planted }

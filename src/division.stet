@@ -227,6 +227,11 @@ pub fn able_singers(choir: Choir, note: Note) -> List<Size> {
   choir.able_at(note.section, note.height())
 }
 
+// Whether some singer could sing either note.
+pub fn share_a_singer(choir: Choir, one: Note, other: Note) -> Bool {
+  able_singers(choir, one).any(singer => can_sing(choir.singers[singer], other))
+}
+
 // Finds a singer whom each note of a chord could gain, if there is one. Either she's free, or she's
 // on a note whose own recruit was found earlier. `able` lists those who can sing each note.
 fn find_recruits(division: [Size?], chord: [Size], able: [List<Size>]) -> List<Size?> {
