@@ -134,7 +134,7 @@ fn Plan.add_reserves(edit self, linked: Set<Size>, goal: Goal) {
     for note in reserve.optional { @posts[note].rivals += seats }
     for at, note in reserve.required {
       @add_post(note, rivals: reserve.optional + seats.filter(post => post != seats[at]))
-      for singer in reserve.singers_on(note) { @toggle(Move { singer, post: seats[at] }) }
+      for singer in reserve.fullest.singers_on(note) { @toggle(Move { singer, post: seats[at] }) }
     }
   }
 }

@@ -1,18 +1,39 @@
 // Works out which singers the required notes could use, for the suggestions to keep them off the
 // optional ones. That's rule 5 in NOTES.md. The counts keep it by their own code, in ./coverage.
-import ./division { Division, fill_most, is_chord_of }
+import ./division { Division, Seating, fill_most, is_chord_of }
 import ./goal { Goal }
 import ./singers { Choir, Singer }
 
-// A chord whose required notes could use more voices than they've been given. `fullest` is a
-// division that gives them as many as any does, up to the minimum on each.
+// A chord whose required notes could use more voices than they've been given.
 pub type Reserve {
   pub readonly required: List<Size>,
   pub readonly optional: List<Size>,  // those that are to have singers
-  fullest: Division,
+  pub readonly fullest: Fullest,
   goal: Goal,
 }
   claim is_chord_of(@required, @goal.piece.notes)
+
+// A division that gives some required notes as many voices between them as any does, up to the
+// minimum on each. `voices` has what each of them gets.
+pub type Fullest { division: Division, pub readonly voices: List<Size> }
+
+fn Fullest.new(required: [Size], goal: Goal) -> Fullest {
+  proved require is_chord_of(required, goal.piece.notes)
+
+  most: Size = min(goal.minimum, goal.choir.singers.size)
+  Seating { division, missing } =
+    take fill_most(goal.choir, goal.piece.notes, required, required.map(_ => most))
+  Fullest { division, voices: missing.map(count => Size(most - count)) }
+}
+
+pub fn Fullest.singers_on(self, note: Size) -> List<Size> {
+  var found = List<Size>()
+  for singer, sung in @division {
+    if sung == note { found.push(singer) }
+  }
+
+  found
+}
 
 // Returns none if the chord's optional notes may have anyone who's free. `given` says how many
 // singers a required note has.
@@ -24,19 +45,9 @@ pub fn reserve_for(chord: [Size], goal: Goal, given: fn(Size) -> Size) -> Reserv
   if optional.is_empty() { return none }
 
   required = chord.filter(note => not notes[note].is_optional)
-  fullest = fullest_division(required, goal)
-  if voices_in(fullest) == required.sum(note => given(note)) { return none }
+  fullest = Fullest(required, goal)
+  if fullest.voices.sum() == required.sum(note => given(note)) { return none }
   Reserve { required, optional, fullest, goal }
-}
-
-// Returns those whom the fullest division puts on a required note.
-pub fn Reserve.singers_on(self, note: Size) -> List<Size> {
-  var found = List<Size>()
-  for singer, sung in @fullest {
-    if sung == note { found.push(singer) }
-  }
-
-  found
 }
 
 // Whether the required notes could have as many voices without these singers.
@@ -47,14 +58,5 @@ pub fn Reserve.can_spare(self, taken: Set<Size>) -> Bool {
   }
 
   others = Choir(left)
-  voices_in(fullest_division(@required, Goal { ..@goal, choir: others })) == voices_in(@fullest)
+  Fullest(@required, Goal { ..@goal, choir: others }).voices.sum() == @fullest.voices.sum()
 }
-
-fn fullest_division(required: [Size], goal: Goal) -> Division {
-  proved require is_chord_of(required, goal.piece.notes)
-
-  most: Size = min(goal.minimum, goal.choir.singers.size)
-  fill_most(goal.choir, goal.piece.notes, required, required.map(_ => most)).division
-}
-
-fn voices_in(division: Division) -> Int { division.count(sung => sung is not none) }

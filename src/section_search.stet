@@ -98,10 +98,10 @@ fn Search.add_reserves(edit self, passage: Goal) -> List<Size> {
   for chord in passage.piece.chords() {
     reserve = reserve_for(chord, passage, note => passage.voices[note]) else continue
     var seats = List<Seat>()
-    for note in reserve.required {
+    for at, note in reserve.required {
       seats.push(Seat { note, demand: @demands.size })
       added.push(@demands.size)
-      @demands.push(Demand { next: @demands[note].next, lacking: reserve.singers_on(note).size })
+      @demands.push(Demand { next: @demands[note].next, lacking: reserve.fullest.voices[at] })
     }
 
     @reserves.push(ReservedSeats { seats, optional: reserve.optional })
