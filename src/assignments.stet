@@ -3,7 +3,7 @@
 // `suggest` has the steps in order. Its two searches can miss an answer, so they never decide
 // whether a piece passes.
 import ./coverage { Coverage, Minimum }
-import ./division { divide, share_a_singer }
+import ./division { able_singers, could_sing_either, divide }
 import ./goal { Goal, Priority }
 import ./help_search
 import ./idle
@@ -134,10 +134,11 @@ fn entangled_with(first: Size, piece: Score, choir: Choir) -> List<Size> {
   var found = Set.of([first]), unvisited: List<Size> = [first]
   while unvisited.pop() is some(index) {
     note = piece.notes[index]
+    able = able_singers(choir, note)
     for other in piece.overlapping(note) {
       if found.has(other) { continue }
       rival = piece.notes[other]
-      if rival.section.key == note.section.key or share_a_singer(choir, note, rival) {
+      if rival.section.key == note.section.key or could_sing_either(choir, able, rival) {
         found.add(other)
         unvisited.push(other)
       }

@@ -227,9 +227,9 @@ pub fn able_singers(choir: Choir, note: Note) -> List<Size> {
   choir.able_at(note.section, note.height())
 }
 
-// Whether some singer could sing either note.
-pub fn share_a_singer(choir: Choir, one: Note, other: Note) -> Bool {
-  able_singers(choir, one).any(singer => can_sing(choir.singers[singer], other))
+// Whether some singer could sing either of two notes. `able` has those who can sing the first.
+pub fn could_sing_either(choir: Choir, able: [Size], second: Note) -> Bool {
+  able.any(singer => can_sing(choir.singers[singer], second))
 }
 
 // Finds a singer whom each note of a chord could gain, if there is one. Either she's free, or she's

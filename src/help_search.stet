@@ -4,7 +4,7 @@
 // this search never starts a passage afresh, as the one in ./section_search does. It adds a voice
 // at a time by moving a few singers nearby, and a hard spot costs the rest of the piece nothing.
 import random
-import ./division { able_singers, share_a_singer }
+import ./division { able_singers, could_sing_either }
 import ./goal { Goal, Priority }
 import ./reserves { reserve_for }
 import ./score { Note, Score }
@@ -113,7 +113,7 @@ fn Plan.clashes(self, singer: Size, post: Size) -> List<Size> {
 
 fn Plan.competes_with_any(self, note: Size, others: Set<Size>) -> Bool {
   @posts[note].rivals.any(
-    rival => others.has(rival) and share_a_singer(@choir, @piece.notes[note], @piece.notes[rival])
+    rival => others.has(rival) and could_sing_either(@choir, @posts[note].able, @piece.notes[rival])
   )
 }
 

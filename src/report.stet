@@ -6,7 +6,7 @@ import unicode
 import ./assignments
 import ./beats { beats_text, ticks_per_beat }
 import ./coverage { Coverage, Minimum, assess }
-import ./division { can_sing }
+import ./division { able_singers, can_sing, could_sing_either }
 import ./ensemble { Roster }
 import ./goal { Priority }
 import ./score { Note, Score }
@@ -137,7 +137,7 @@ fn Report.shortages(self, kind: Str, indexes: [Size]) -> Text {
 fn Report.shortage(self, index: Size) -> List<Text> {
   note = @piece.notes[index]
   voices = @coverage.voices[index]
-  in_range = @choir.singers.filter(singer => can_sing(singer, note))
+  in_range = able_singers(@choir, note)
   var reason = "{in_range.size} in range"
   if in_range.size > voices {
     reason += ", shared with {@rivals(index, in_range).join(", ")}"
@@ -153,7 +153,7 @@ fn Report.shortage(self, index: Size) -> List<Text> {
 
 // Names the other notes that have a call on these singers while a note sounds. A required note has
 // one on an optional note's singers, whatever its own count is.
-fn Report.rivals(self, index: Size, in_range: [Singer]) -> List<Text> {
+fn Report.rivals(self, index: Size, in_range: [Size]) -> List<Text> {
   note = @piece.notes[index]
   var found = List<Text>()
   for other in @piece.overlapping(note) {
@@ -164,7 +164,7 @@ fn Report.rivals(self, index: Size, in_range: [Singer]) -> List<Text> {
       rival.is_optional
     }
 
-    if other != index and not gives_way and in_range.any(singer => can_sing(singer, rival)) {
+    if other != index and not gives_way and could_sing_either(@choir, in_range, rival) {
       found.push_unique("{rival.part_name} {rival.sounding()}")
     }
   }
