@@ -1,6 +1,5 @@
 import ./notation
-import ./roster
-import ./samples { choir_of, header, score_of }
+import ./samples { choir_of, header, score_of, singers_in }
 
 test "only an available singer of the section counts, and by the pitch that sounds" {
   note = notation.parse("part T: Tenor, treble8vb\nmeasure 1\nT: G5").notes[0]
@@ -10,8 +9,8 @@ test "only an available singer of the section counts, and by the pitch that soun
     Away,Tenor,C3,A4,no
     Alto,Alto,F3,D5,yes
     """
-  choir = roster.parse(header + rows)
-  expect choir.singers.filter(each => can_sing(each, note)).map(each => each.name) == ["Sounding"]
+  singers = singers_in(header + rows)
+  expect singers.filter(each => can_sing(each, note)).map(each => each.name) == ["Sounding"]
 }
 
 test "a singer with a wide range is kept for the note that needs her" {

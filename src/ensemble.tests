@@ -12,10 +12,7 @@ fn joined(files: [Text]) -> Text {
   var everyone = Ensemble()
   for index, file in files {
     rows = file.split('/').map(row => row.replace(",yes", ",C4,C5,yes").replace(",no", ",C4,C5,no"))
-    choir = parse(header + rows.join("\n"))
-    everyone.add(Roster { file_name: "{index + 1}.csv", singers: choir.singers }) catch e {
-      return "{e}"
-    }
+    everyone.add(parse("{index + 1}.csv", header + rows.join("\n"))) catch e { return "{e}" }
   }
 
   everyone.choir().singers.map(singer => singer.name).join(", ")

@@ -3,12 +3,12 @@ import cli
 import io
 import system
 import ./coverage { Minimum, can_cover }
-import ./ensemble { Ensemble, Roster }
+import ./ensemble { Ensemble }
 import ./mistakes { Mistake }
 import ./notation
 import ./report { Report }
 import ./roster
-import ./singers { Singer }
+import ./singers { Choir, Singer }
 
 // Lists the required notes of a choral score that too few available singers can cover.
 // Exits with 0 if the piece passes, 1 if it fails, and 2 if it couldn't be checked.
@@ -37,14 +37,12 @@ fn load<T: Owned>(file: cli.File, parse: fn(Str) -> T fails Mistake) -> T {
 
 // The singers of all the rosters that have been read.
 spec fn singers_read() -> [Singer] {
-  roster.parse.calls.flat_map(call => if call.result is some(choir) { choir.singers } else { [] })
+  roster.parse.calls.flat_map(call => if call.result is some(listed) { listed.singers } else { [] })
 }
 
-// Adds a file's singers to `everyone`, and returns them.
-fn enlist(edit everyone: Ensemble, file: cli.File) -> Roster {
-  listed = Roster { file_name: file.text(), singers: load(file, roster.parse).singers }
+fn enlist(edit everyone: Ensemble, file: cli.File) {
+  listed = load(file, text => roster.parse(file.text(), text))
   everyone.add(listed) catch e { fail refusal(file, e) }
-  listed
 }
 
 // Prints the report, and returns whether the piece passes.
@@ -56,7 +54,7 @@ fn run(options: Options) -> Bool {
       and text == contents
   }
 
-  claim before roster.parse(text) {
+  claim before roster.parse(_, text) {
     last io.read_text(path, _) returned contents
       and ([options.roster] + options.guests).get(roster.parse.calls.size) is some(file)
       and path == file.path()
@@ -74,7 +72,11 @@ fn run(options: Options) -> Bool {
     last notation.parse returned piece
       and roster.parse.calls.first() is some(first)
       and first.result is some(own)
-      and (result or not can_cover(piece, own, options.minimum))
+      and every hosts: Choir {
+        if is_permutation(hosts.singers, own.singers) {
+          result or not can_cover(piece, hosts, options.minimum)
+        }
+      }
   }
 
   // The verdict is exact, and is printed after the tables of short notes.
@@ -88,22 +90,22 @@ fn run(options: Options) -> Bool {
 
   piece = load(options.score, notation.parse)
   var everyone = Ensemble()
-  _ = enlist(edit everyone, options.roster)
-  spec own = everyone.rows
-  var guests = List<Roster>()
+  enlist(edit everyone, options.roster)
+  spec own = everyone.rosters[0]
   for file in options.guests {
-    invariant everyone.rows == singers_read()
+    invariant ensemble.rows_of(everyone.rosters) == singers_read()
+    invariant everyone.rosters.first() == own
 
-    guests.push(enlist(edit everyone, file))
+    enlist(edit everyone, file)
   }
 
   choir = everyone.choir()
-  proof coverage.guests_spoil_nothing(piece, own, choir, options.minimum)
+  proof coverage.guests_spoil_nothing(piece, own.singers, choir, options.minimum)
   findings = Report {
     coverage: coverage.assess(piece, choir, options.minimum),
     piece,
     choir,
-    guests,
+    guests: everyone.rosters[1..],
   }
 
   io.with_stdout(print => print(findings.render(options.assign))) catch e {

@@ -7,13 +7,13 @@ import ./assignments
 import ./beats { beats_text, ticks_per_beat }
 import ./coverage { Coverage, Minimum, assess }
 import ./division { able_singers, can_sing, could_sing_either }
-import ./ensemble { Roster }
 import ./goal { Priority }
+import ./roster { Roster }
 import ./score { Note, Score }
 import ./singers { Choir, Section, Singer }
 
 // The choir includes the guests.
-pub data Report { piece: Score, choir: Choir, guests: List<Roster>, coverage: Coverage }
+pub data Report { piece: Score, choir: Choir, guests: [Roster], coverage: Coverage }
 
 pub fn Report.render(self, with_assignments: Bool) -> Text {
   claim has_table(result, "Required notes that lack voices", @piece, @coverage.short_required)

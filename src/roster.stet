@@ -3,11 +3,18 @@ import csv
 import unicode
 import ./mistakes { Mistake, mistake }
 import ./pitch { Pitch, parse_pitch }
-import ./singers { Choir, Section, Singer, name_key }
+import ./singers { Section, Singer, name_key }
 
 const columns: List<Text> = ["name", "section", "lowest", "highest", "available"]
 const helps_column = "helps"  // This one may be left out.
 const separators: List<csv.Separator> = [',', ';', '\t', '|']
+
+// Goes with every refusal of a name that's listed twice, in one roster or in two.
+pub const listed_twice_advice = "if these are two people, give them different names"
+
+// The singers are in the order of the file's rows.
+pub type Roster { pub readonly file_name: Text, pub readonly singers: List<Singer> }
+  claim are_different_people(@singers)
 
 type Row { headings: [Text], cells: [Text] }
 
@@ -17,15 +24,13 @@ pub spec fn are_different_people(singers: [Singer]) -> Bool {
   }
 }
 
-pub fn parse(text: Str) -> Choir {
-  claim if succeeds { are_different_people(result.singers) }
-
+pub fn parse(file_name: Str, text: Str) -> Roster {
   listed = read_singers(text) catch csv.ParseError(e) {
     fail Mistake { message: "{e.kind.message()}", line: e.line }
   }
 
   if listed.is_empty() { fail mistake("the roster has no singers") }
-  Choir(listed)
+  Roster { file_name, singers: listed }
 }
 
 fn read_singers(text: Str) -> List<Singer> {
@@ -62,7 +67,7 @@ fn read_singers(text: Str) -> List<Singer> {
 
     // Someone who's listed twice would count toward two notes at once.
     if not names.add(name_key(singer.name)) {
-      message = "{singer.name} is listed twice; if these are two people, give them different names"
+      message = "{singer.name} is listed twice; {listed_twice_advice}"
       fail Mistake { message, line: rows.line }
     }
 

@@ -2,22 +2,23 @@ import random
 import server/scenarios { CommandResult }
 import ./drawn { DrawnSinger, draw_roster }
 import ./main { Files }
-import ./samples { header, helps_header, score_text }
+import ./samples { header, helps_header, score_text, singers_in }
+import ./singers { Choir }
 
 fn refusal(text: Str) -> Text {
-  _ = parse(text) catch e { return "{e}" }
+  _ = singers_in(text) catch e { return "{e}" }
   "accepted"
 }
 
 test "reads a spreadsheet's export" {
-  choir = parse(
+  singers = singers_in(
     "\u{feff}Section; Name ;Phone;Highest;Lowest;Available\r\n"
       + "Soprano;\"Lee; Ann\";555;A5;C4;YES\r\n;;;;;\r\n ALTO  2 ;Bea;;D5 ; F#3;n\r\n"
   )
-  shown = choir.singers.map(
+  shown = singers.map(
     singer => "{singer.name}/{singer.section.key}/{singer.lowest}/{singer.highest}/{singer.is_available}"
   )
-  expect shown == ["Bea/alto 2/F#3/D5/false", "Lee; Ann/soprano/C4/A5/true"]
+  expect shown == ["Lee; Ann/soprano/C4/A5/true", "Bea/alto 2/F#3/D5/false"]
 }
 
 test "other columns are ignored, whatever their headings" {
@@ -29,10 +30,9 @@ test "other columns are ignored, whatever their headings" {
 }
 
 test "a range includes both of its ends, however they're spelled" {
-  choir = parse(header + "Ann,Soprano,C4,G#5,yes")
+  singers = singers_in(header + "Ann,Soprano,C4,G#5,yes")
   pitches = "B3 Cb4 B#3 C4 Ab5 A5".words().filter_map(parse_pitch)
-  expect pitches.map(each => choir.singers[0].reaches(each))
-    == [false, false, true, true, true, false]
+  expect pitches.map(each => singers[0].reaches(each)) == [false, false, true, true, true, false]
 }
 
 test "nobody can be listed twice, even in another section" {
@@ -43,13 +43,13 @@ test "nobody can be listed twice, even in another section" {
 test "a no-break space doesn't make a second singer or section" {
   expect refusal(header + "Ann Lee,Alto,G3,D5,yes\nAnn\u{a0}Lee,Alto,G3,D5,yes")
     .contains("is listed twice")
-  expect parse(header + "Ann,Alto\u{a0} 2,G3,D5,yes").singers[0].section.key == "alto 2"
+  expect singers_in(header + "Ann,Alto\u{a0} 2,G3,D5,yes")[0].section.key == "alto 2"
 }
 
 test "an invisible character doesn't make a second singer or section" {
   expect refusal(header + "Ann,Alto,G3,D5,yes\nAnn\u{200b},Alto,G3,D5,yes")
     .contains("is listed twice")
-  expect parse(header + "Ann,\u{200e}Al\u{ad}to,G3,D5,yes").singers[0].section.key == "alto"
+  expect singers_in(header + "Ann,\u{200e}Al\u{ad}to,G3,D5,yes")[0].section.key == "alto"
 }
 
 test "a phone's apostrophe doesn't make a second singer" {
@@ -164,7 +164,7 @@ test "helps names other sections, once each and as they were typed" {
     ("ALTO", ""),
     ("tenor+Al\u{ad}to+\u{a0}TENOR+Boys’+boys'", "tenor/Boys’"),
   )
-  singer = parse(helps_header.replace("helps", " Helps") + "Fay,Alto,F3,D5,yes,{cell}").singers[0]
+  singer = singers_in(helps_header.replace("helps", " Helps") + "Fay,Alto,F3,D5,yes,{cell}")[0]
   expect singer.helps.map(section => section.name).join("/") == names
 }
 
@@ -251,7 +251,7 @@ test "the first ditto mark in any cell is refused, and without one every singer 
   if first is some(line) {
     expect refusal(text) == "line {line}: {ditto}"
   } else {
-    expect parse(text).singers.size == singers
+    expect singers_in(text).size == singers
   }
 }
 
@@ -328,7 +328,8 @@ test "the header and later cells may begin like a comment" with scenarios {
 test "a drawn choir is read back singer for singer" (seed: u64) {
   var rng = random.new(seed)
   choir = draw_roster(edit rng, with_helps: each(false, true))
-  found = parse(choir.text).singers.map(singer => DrawnSinger {
+  singers = singers_in(choir.text)
+  found = singers.map(singer => DrawnSinger {
     name: singer.name,
     section: singer.section.key,
     lowest: singer.lowest.height(),
@@ -337,5 +338,9 @@ test "a drawn choir is read back singer for singer" (seed: u64) {
     helps: singer.helps.map(section => section.key),
   })
 
-  expect found == choir.singers.sorted_by(singer => singer.highest)
+  expect found == choir.singers
+
+  // A Choir sorts them by top note, and keeps the rows' order in a tie.
+  expect Choir(singers).singers.map(singer => singer.name)
+    == choir.singers.sorted_by(singer => singer.highest).map(singer => singer.name)
 }

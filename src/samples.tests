@@ -19,7 +19,10 @@ pub fn roster_text(singers: Str) -> Text {
   helps_header + rows.join("")
 }
 
-pub fn choir_of(singers: Str) -> Choir { roster.parse(roster_text(singers)) }
+// Reads a roster's text, and returns its singers in the order of its rows.
+pub fn singers_in(text: Str) -> List<Singer> { roster.parse("choir.csv", text).singers }
+
+pub fn choir_of(singers: Str) -> Choir { Choir(singers_in(roster_text(singers))) }
 
 // Writes one measure from text such as "S1: E5:2 | S2: C5 B4 | T: C4 r". A part's first letter
 // gives its section, and every part sounds as it's written.

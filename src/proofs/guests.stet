@@ -11,7 +11,9 @@ spec fn is_among(few: [Singer], many: [Singer]) -> Bool {
 pub proof fn guests_spoil_nothing(piece: Score, hosts: [Singer], whole: Choir, minimum: Int) {
   require is_among(hosts, whole.singers)
   claim every own: Choir {
-    if own.singers == hosts and can_cover(piece, own, minimum) { can_cover(piece, whole, minimum) }
+    if is_permutation(own.singers, hosts) and can_cover(piece, own, minimum) {
+      can_cover(piece, whole, minimum)
+    }
   } by {
     more_singers_spoil_nothing(piece, own, whole, minimum)
   }
