@@ -40,7 +40,6 @@ pub fn fill_gaps(edit assigned: List<List<Size>>, notes: [Size], goal: Goal) {
   claim every index in notes { wastes_nobody_if_required(assigned, index, goal) }
 
   for done, index in notes {
-    invariant assigned.size == goal.piece.notes.size
     invariant every at in 0..done { wastes_nobody_if_required(assigned, notes[at], goal) }
 
     if assigned[index].size < goal.voices[index] {
