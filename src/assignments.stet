@@ -49,7 +49,7 @@ pub fn suggest(
   help_search.complete(edit assigned, linked, goal, counts.alone, down_to)
 
   // 4. That search only moves a few singers, so it may borrow one for the sake of an optional note
-  // where the section could have regrouped.
+  // where the section could have regrouped. That only shows with `--assign`, which does every note.
   if down_to == :optional {
     undo_needless_help(edit assigned, notes_of(linked), found_alone, goal, unhelped)
   }

@@ -91,6 +91,7 @@ pub fn Ensemble.choir(self) -> Choir {
       any at in 0..done { name_key(rows[at].name) == name }
     }
 
+    // An unavailable row counts only if it's her first, and no other roster has her available.
     if not row.is_available {
       key = name_key(row.name)
       is_first = absent.add(key)

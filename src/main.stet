@@ -105,7 +105,7 @@ fn run(options: Options) -> Bool {
     coverage: coverage.assess(piece, choir, options.minimum),
     piece,
     choir,
-    guests: everyone.rosters[1..],
+    guests: everyone.rosters[1..],  // The first is the director's own.
   }
 
   io.with_stdout(print => print(findings.render(options.assign))) catch e {
