@@ -33,7 +33,6 @@ These are the ones that neither SPEC.md nor README.md gives.
 ### The score
 - Tied notes are one note, which is listed under the measure where it starts. Both ends of a tie are
   optional, or neither is.
-- Two parts of a section in unison are two notes, and each needs its own singers.
 - One divisi can't have the same pitch twice.
 - Music after `//` is refused only on a line of music, and not on one that declares a part. Every
   `//` on the line counts, and so does `///`.
@@ -78,14 +77,13 @@ These are the ones that neither SPEC.md nor README.md gives.
   further than the plain report does, so it could clear a caution.
 - Suggestions name no more singers than a note's count, and it's open if they name fewer. They go to
   covered required notes, then short ones, then optional ones.
-- A note is held up if a note of an earlier group is open in its passage, which is a run of one
-  section's overlapping notes. It's also held up by such a note of another section that overlaps it.
-  A passage's optional notes are held up too if no way is found to keep back the singers whom the
-  required notes could use. A note that's held up gets no helper, and nobody is moved for it. Like
-  any open note, it still gets the singers of its own section who are free for its whole length. But
-  an optional note gets nobody who could sing an open required note that overlaps it.
-- Where a note is held up by another section's, or a helper is ruled out because the overlapping
-  notes can be filled without her, notes of two sections overlap only if some singer could sing
-  either.
+- An open note holds up the notes of later groups in its passage, which is a run of one section's
+  overlapping notes, and those of other sections that overlap it. A passage's optional notes are
+  also held up if no way is found to keep back the singers whom the required notes could use. A note
+  that's held up gets no helper, and nobody is moved for it. Like any open note, it still gets the
+  singers of its own section who are free for its whole length. But an optional note gets nobody
+  whom the required notes can't spare, or who could sing an open required note that overlaps it.
+- Notes of two sections count as overlapping only if some singer could sing either. That goes for
+  holding notes up, and for README.md's rule on overlapping notes that are filled without help.
 - A helper may be named to avoid a trade, even on a note whose count needs no help. She may also be
   named for an optional note whose own singers are kept back for a required one.

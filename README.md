@@ -1,10 +1,18 @@
 # rangecheck
 
-Checks a choral score against your singers' comfortable ranges, and lists by measure the required
-notes that too few available singers can cover.
+rangecheck tells a choir director whether her singers can manage a piece, before she orders it. You
+give it a score, typed as plain text, and a roster of your singers with their comfortable ranges. It
+lists, by measure, the notes that too few available singers can cover.
 
-    stet build -o tmp/rangecheck
-    tmp/rangecheck examples/evening-hymn.score examples/choir.csv --min-voices 2
+## Check a first piece
+
+You need Stet, the language that rangecheck is written in. In this folder, build the command, and
+then check the example hymn against the example choir, with two voices wanted on every note:
+
+```sh
+stet build -o tmp/rangecheck
+tmp/rangecheck examples/evening-hymn.score examples/choir.csv --min-voices 2
+```
 
 ```text
 Evening Hymn
@@ -24,97 +32,22 @@ Optional notes that lack voices:
 FAIL: too few voices for 2 required notes in 1 measure.
 ```
 
-`--min-voices` is 1 unless you set it, `--assign` also suggests who sings each note, and
-`--guests FILE` adds another choir's singers. The exit code is 0 if the piece passes, 1 if it fails,
-and 2 if it couldn't be checked.
+The hymn fails because of two notes in measure 2. Only one tenor reaches the G4, which is written an
+octave higher than it sounds. Only one soprano reaches the A5, though Dee could if she were
+available. The basses' low C2 is short too, but it's marked optional, so it can't fail the piece.
 
-A note is covered if it has enough voices at every moment that it sounds. If the checker finds no
-way to keep the same singers on a required note throughout, the report adds a caution, which doesn't
-fail the piece.
+To check a piece of your own, copy those two files and change them, as the next two sections
+explain. The command takes the score first and then the roster, and has three options:
 
-An optional note gets only singers whom the required notes of any section can't use at that moment
-to come nearer the minimum, even if those notes are short anyway.
+- `--min-voices N`, or `-m N`, sets how many voices each note needs. It's 1 unless you set it.
+- `--assign` also suggests who sings each note.
+- `--guests FILE` adds the singers of another choir.
 
-## The roster
+The exit code is 0 if the piece passes, 1 if it fails, and 2 if it couldn't be checked.
 
-A CSV file in UTF-8, with these columns in any order. Other columns are ignored.
+## Write the score
 
-```csv
-name,section,lowest,highest,available
-Ann,Soprano,C4,B5,yes
-Ian,Tenor,Bb2,F4,no
-```
-
-C4 is middle C. Give a range as it sounds; both ends are included. Each name may appear only once.
-A singer counts only toward the parts of her own section, and of those that she helps.
-
-Rosters have no comments. To leave a singer out, delete her row or mark her unavailable. A row below
-the header is refused if its first cell, apart from spaces, begins with `//` or `#`, whatever that
-column is. So a column with values such as `#1` can't come first.
-
-Ditto marks aren't read, so write each value out. In any column, a `"` that opens a cell is refused
-if the separator or the line's end comes next, apart from spaces. So a quoted cell can't begin with
-either of those.
-
-## Helping other sections
-
-The roster may have one more column, `helps`. A cell is blank, or names the other sections that
-she'll sing with, joined by `+`. So a section with `+` in its name can't be helped.
-
-```csv
-name,section,lowest,highest,available,helps
-Ann,Soprano 1,C4,B5,yes,Soprano
-Fay,Alto,F3,D5,yes,Tenor + Soprano
-Hal,Tenor,C3,G4,yes,
-```
-
-She may help even while her own section sings, and someone else may fill in for her there. But her
-own section comes first:
-
-1. Required notes get the counts that they'd have with no help.
-2. Help raises the short ones, and lowers no count, not even a short note's to cover another.
-3. Optional notes are counted last, and may have helpers too.
-
-The heading says how many can help each section, and points out a name under `helps` that has no
-notes or singers. Each required note whose count rose in step 2 is listed, even if it's still short:
-
-```text
-Required notes that need help:
-  Measure 1  beat 2  T  G4 (written G5)  1 alone, 2 with help
-
-PASS: every required note has enough voices, 1 of them with help.
-```
-
-`--assign` shows a helper with her own section, as in `Fay (Alto)`. It never names one while a
-singer of the note's own section could take it and is free, or where it fills all the overlapping
-notes to the minimum, optional ones included, when every `helps` cell is blank.
-
-## Guests from other choirs
-
-    tmp/rangecheck piece.score choir.csv --guests youth.csv --guests chapel.csv
-
-Each `--guests` names a roster of the usual form, with its own header, order of columns and
-separator, with or without `helps`. An available guest counts just as one of your singers does, in
-her section and in those that she helps, and has no special mark in the report. The heading has a
-line for each guest roster, in the order given:
-
-```text
-Each note needs 2 voices.
-Guests from youth.csv: 2 of 3 available.
-Guests from chapel.csv: 1 of 2 available.
-```
-
-Matching names in different rosters are taken for one person, so two people need different names.
-Her row is the one where she's available, or else her first: your roster's, then the guests' in the
-order given. Her other rows are checked for faults and counted in their own file's `Guests from`
-line, and play no other part in the report.
-
-A name may be available in only one of the rosters, so mark her available in just one file.
-
-A roster that breaks that rule, can't be read or has any other fault exits with 2, and no report.
-Only the first fault is shown: the score's, then your roster's, then the guests' in the order given.
-
-## The score
+A score names its parts, and then gives each part a line in each measure.
 
 ```text
 title A Short Example
@@ -140,12 +73,6 @@ S: [G5 E5]:4
 | `clef=bass` | A change of clef, which lasts until the next one. |
 | `// …` | A comment. It can't come right after a digit, where it may be a mistyped fraction. |
 
-`//` isn't a pause mark, so leave those out. On a part's line, a `//` is refused if it's followed by
-nothing but music, with at least one note, rest or divisi, up to the next `//` or the line's end. So
-`S: C5 // C6` is refused, but `S: C5 // C6 in the first edition` has a comment, and a whole line can
-be commented out. Music that has a word or a typing mistake in it is taken for a comment too, and
-isn't checked.
-
 The clefs `treble`, `bass` and `c_clef` sound as written. `treble8vb` (the tenors' usual clef) and
 `bass8vb` sound an octave lower, and `treble8va` and `bass8va` an octave higher.
 
@@ -153,93 +80,218 @@ Each part takes one line in a measure, and those lines have to add up to the sam
 Measures may differ in length, and their numbers have to rise but may skip. For a divisi whose lines
 have their own rhythms, use ties, or declare several parts with the same section.
 
-## What's proved, and what's tested
+## Write the roster
 
-### Reading the files
+A roster is a CSV file in UTF-8, such as a spreadsheet can save. It has these five columns, in any
+order, and any others but `helps` are ignored.
 
-Proved, for every score that's accepted:
+```csv
+name,section,lowest,highest,available
+Ann,Soprano,C4,B5,yes
+Ian,Tenor,Bb2,F4,no
+```
 
-- The checker gets exactly the notes that are written outside comments and the title, each with its
-  part, its section's name, its pitch, its clef, whether it's optional, its measure, its start and
-  its end. Tied notes are joined, and no notehead is lost in the joining. src/rules/ states the
-  notation for these proofs.
+C4 is middle C. Give a range as it sounds; both ends are included. Each name may appear only once. A
+singer counts only toward the parts of her own section, and of those that she helps. To leave her
+out, delete her row or mark her unavailable.
+
+## Read the report
+
+A note is covered if it has enough voices at every moment that it sounds, and is short if it
+doesn't. Nobody counts toward two notes at once. The piece passes if there's some way to divide your
+singers that covers all the required notes.
+
+That may mean that singers trade places during a held note, even across sections. If the checker
+finds no way to keep the same singers on a covered required note throughout, the report adds a
+caution, which doesn't fail the piece.
+
+An optional note gets only singers whom the required notes of any section can't use at that moment
+to come nearer the minimum, even if those notes are short anyway.
+
+## Three limits to know
+
+- Two parts of a section in unison each need their own singers. If your first and second sopranos
+  both have C4 and you want four voices on each note, that takes eight sopranos. With six the piece
+  fails, though all six would be singing that pitch.
+- Two stray quotes in a roster can make one quoted cell that swallows the rows between, with no
+  message. For example, if one row ends with `"solo` and a later one with `5'6"`, the singers after
+  the first row are lost, through the later one. The heading's counts show it, so compare them with
+  the size of your sections.
+- Checking is slow for a large choir if a note is held through a whole long piece. With hundreds of
+  singers and hundreds of measures, it can take minutes.
+
+## Let singers help other sections
+
+The roster may have one more column, `helps`. A cell is blank, or names the other sections that
+she'll sing with, joined by `+`. So a section with `+` in its name can't be helped.
+
+```csv
+name,section,lowest,highest,available,helps
+Ann,Soprano 1,C4,B5,yes,Soprano
+Fay,Alto,F3,D5,yes,Tenor + Soprano
+Hal,Tenor,C3,G4,yes,
+```
+
+She may help even while her own section sings, and someone else may fill in for her there. But her
+own section comes first, because the voices are counted in three steps:
+
+1. Required notes get the counts that they'd have "alone", which means with no help.
+2. Help raises the short ones, and lowers no count, not even a short note's to cover another.
+3. Optional notes are counted last, and may have helpers too.
+
+The heading says how many can help each section, and points out a name under `helps` that has no
+notes or singers. Each required note whose count rose in step 2 is listed, even if it's still short:
+
+```text
+Required notes that need help:
+  Measure 1  beat 2  T  G4 (written G5)  1 alone, 2 with help
+
+PASS: every required note has enough voices, 1 of them with help.
+```
+
+`--assign` shows a helper with her own section, as in `Fay (Alto)`. It never names one while a
+singer of the note's own section could take it and is free, or where it fills all the overlapping
+notes to the minimum, optional ones included, when every `helps` cell is blank.
+
+## Add guests from other choirs
+
+With files of your own, the command looks like this:
+
+```text
+tmp/rangecheck piece.score choir.csv --guests youth.csv --guests chapel.csv
+```
+
+Each `--guests` names a roster of the usual form, with its own header, order of columns and
+separator, with or without `helps`. An available guest counts just as one of your singers does, in
+her section and in those that she helps, and has no special mark in the report. The heading has a
+line for each guest roster, in the order given:
+
+```text
+Each note needs 2 voices.
+Guests from youth.csv: 2 of 3 available.
+Guests from chapel.csv: 1 of 2 available.
+```
+
+Matching names in different rosters are taken for one person, so two people need different names.
+Her row is the one where she's available, or else her first: your roster's, then the guests' in the
+order given. Her other rows are checked for faults and counted in their own file's `Guests from`
+line, and play no other part in the report.
+
+A name may be available in only one of the rosters, so mark her available in just one file.
+
+## The fine print
+
+If a file can't be read or has any fault, such as a name that's available in two rosters, the
+command exits with 2 and prints no report. Only the first fault is shown: the score's, then your
+roster's, then the guests' in the order given.
+
+In a score, `//` isn't a pause mark, so leave those out. On a part's line, a `//` is refused if it's
+followed by nothing but music, with at least one note, rest or divisi, up to the next `//` or the
+line's end. So `S: C5 // C6` is refused, but `S: C5 // C6 in the first edition` has a comment, and a
+whole line can be commented out. Music that has a word or a typing mistake in it is taken for a
+comment too, and isn't checked.
+
+Rosters have no comments. A row below the header is refused if its first cell, apart from spaces,
+begins with `//` or `#`, whatever that column is. So a column with values such as `#1` can't come
+first.
+
+Ditto marks aren't read in a roster, so write each value out. In any column, a `"` that opens a cell
+is refused if the separator or the line's end comes next, apart from spaces. So a quoted cell can't
+begin with either of those.
+
+NOTES.md has the remaining details, such as which of two notes is listed when they compete for the
+same singers.
+
+## What's proved, and what's only tested
+
+"Proved" means that Stet has checked, as one checks a theorem, that the program keeps a promise for
+every possible score and choir. "Only tested" means that it has been tried on many examples, so a
+rare case could still go wrong.
+
+In short, the PASS or FAIL and the lists of short notes are proved, for the singers as they were
+read. Reading each singer's row and matching names are only tested, and so is nearly everything
+about the cautions and suggestions.
+
+### Reading your files
+
+These things are proved whenever your files are accepted:
+
+- The notes that are checked are exactly those that you wrote, outside comments and the title. Each
+  has the right part, section, pitch, clef and measure, starts and ends at the right time, and is
+  optional only if you marked it so. Tied notes are joined, and none is lost in the joining.
 - A length is never rounded.
+- A pitch is read as it's spelled, and is as high as it is on a keyboard.
+- No name appears twice in one roster. But one person whose name is spelled in two ways counts as
+  two singers.
+- Every name in your rosters is in the choir just once, with the row where she's available, or else
+  her first.
 
-Also proved:
+These are only tested:
 
-- A pitch is read as it's spelled, and has the height that it has on a keyboard.
-- The choir that's checked has exactly one row for each name in the rosters that were accepted: the
-  one where she's available, or else her first.
-- No name appears twice in an accepted roster. But one person whose name is spelled in two ways
-  counts as two singers.
-
-Only tested:
-
-- Valid files are accepted, alone and together. Faulty ones are refused, including a score where a
+- Good files are accepted, singly and together. Faulty ones are refused, including a score where a
   slip would turn music into a comment or the title.
 - Each row of a roster becomes the right singer, with her range and the sections that she helps.
-- Which names of singers or sections match.
-- The message for the first fault.
+- Names of singers or sections match when they should.
+- The message describes the first fault.
 
 ### Counting voices
 
-Proved, for every score and choir:
+These things are proved for every score and choir:
 
 - A singer can count toward a note exactly when she's available, she's in its section or helps it,
-  and its pitch after the clef's transposition is in her range.
-- A piece passes exactly when, at every moment, some division of the whole choir, helpers included,
-  gives each required note the minimum. Optional notes have no say in that. The division may change
-  during a held note, so a pass doesn't prove that the same singers can hold it.
-- A piece that passes with your own singers never gets a FAIL with guests.
+  and the pitch that sounds is in her range.
+- The verdict is right both ways. If your singers, with any helpers and guests, can be divided at
+  every moment so that each required note has the minimum, the piece passes. If they can't, it
+  fails. Optional notes have no say in that. The division may change during a held note, so a pass
+  doesn't prove that the same singers can hold it.
+- A piece that passes with your own singers never gets a FAIL because you've added guests.
 - Help never lowers a required note's count. Its count "alone" is the one that it gets from the same
   singers if nobody helps.
-- At every moment, the notes can all have the voices that are counted for them, with no singer on
-  two notes.
-- At every moment, the optional notes can have their counts while the required notes have as many
-  voices between them as any division would give them, up to the minimum on each.
-- The notes that are picked for the report are exactly those whose count is below the minimum, once
-  each and in order. Those that need help are exactly the required notes whose count is above their
-  count alone.
-- A short required note's count could only rise at the expense of another required note, so
+- The counts can really be sung. At every moment, all the notes can have the voices that are counted
+  for them, with no singer on two notes.
+- Optional notes cost the required ones nothing. At every moment they can have their counts, while
+  the required notes still get as many voices in all as the choir could give them, up to the minimum
+  on each.
+- A short required note could only gain a voice by taking one from another required note, so
   dropping every optional note wouldn't help it.
-- A note with enough singers in range is short only if covering it would do one of the following. An
+- A note with enough singers in range is short only if covering it would cost another note. Here an
   earlier note is one that starts before it, or starts with it and is written first.
-  - For a required note, take a voice from an earlier required note that's covered, or bring another
-    below its count alone. For the counts alone, only the first reason applies.
-  - For an optional note, take a voice from an earlier optional note that's covered, or take a
-    singer whom the required notes could use at some moment.
+  - Covering a required note would take a voice from an earlier required note that's covered, or
+    bring another below its count alone. For the counts alone, only the first reason applies.
+  - Covering an optional note would take a voice from an earlier optional note that's covered, or
+    take a singer whom the required notes could use at some moment.
 
-Only tested: how the leftover singers are shared among short notes.
+How the leftover singers are shared among short notes is only tested.
 
 ### The report and the exit code
 
-Proved, for every run that exits with a verdict:
+These things are proved for every run that ends with a PASS or a FAIL:
 
-- The files and the minimum that are checked are those on the command line.
-- The printed report has a table of the short required notes, one of the short optional notes and
-  one of the notes that need help, wherever there are any. Each note has one row, under its own
-  measure, with its part and the pitch that sounds. This proof stops at the table's cells, and a
-  library lines them up.
-- The last line says PASS and the exit code is 0 if the piece passes, with the number of notes that
-  need help if there are any. Otherwise the last line says FAIL with the number of short required
-  notes, and the exit code is 1.
+- The files and the minimum that are checked are those that you gave.
+- The report's tables list exactly the short required notes, the short optional notes, and the
+  required notes whose counts help has raised. In a table, each note has one row, in order and under
+  its own measure, with its part and the pitch that sounds. Lining up the columns is left to a
+  library, and isn't part of this proof.
+- If the piece passes, the exit code is 0 and the last line says PASS, with the number of notes that
+  need help if there are any. Otherwise the exit code is 1, and the last line says FAIL with the
+  number of short required notes.
 
-A file that can't be read or is refused gives exit code 2. That's proved, except for a guest roster
-that's refused for a fault of its own. It's only tested that such a roster stops the run, and isn't
-just left out.
+It's also proved that a file that can't be read or is refused gives exit code 2, with one exception.
+If a guest roster has a fault of its own, it's only tested that the run stops, and doesn't go on
+without those guests.
 
-Only tested: the rest of the report's text, including the heading, the beats, the counts and reasons
-in each row and the number of measures in the last line.
+The rest of the report's text is only tested. That includes the heading, the beats, the counts and
+reasons in each row, and the number of measures in the last line.
 
 ### Cautions and suggested singers
 
-Proved: when singers are chosen, no required note is left below its count while a singer of its
-section could take it and is free for its whole length.
+One thing is proved: when singers are chosen, no required note is left below its count while a
+singer of its section could take it and is free for its whole length.
 
-Only tested: how those choices are printed, and all else about them, including that they can be
-sung and the rules for optional notes and helpers. They come from a limited search, so a section
-with few singers to spare can now and then get a needless caution, or a helper where the search
-missed a way to do without.
+All else about them is only tested, including how they're printed, that they can be sung, and the
+rules for optional notes and helpers. They come from a limited search, so a section with few singers
+to spare can now and then get a needless caution, or a helper where the search missed a way to do
+without.
 
 ### How it's tested
 
@@ -252,5 +304,16 @@ free singer's place. Drawn guests have to give the same report as one roster wit
 retyped, apart from their lines in the heading. Tight passages, drawn around a known answer, are
 checked for needless cautions and helpers.
 
-The proofs don't rule out a crash. Indexes and sums that aren't proved safe are checked as the
-program runs, and a failed check exits with 101 and no verdict.
+The proofs don't rule out a crash. The program checks its own arithmetic as it runs, and if a check
+fails, it exits with 101 and gives no verdict.
+
+## For the next programmer
+
+`stet prove` checks the proofs, and `stet test --scripts` runs the tests. Start reading at `run` in
+src/main.stet, which reads the files, counts the voices and prints the report. The counting is in
+src/coverage.stet, and the steps that suggest singers are in src/assignments.stet. A module's tests
+are beside it.
+
+Some code restates the rules on purpose, so that it can judge the rest: the `spec` functions,
+src/rules/, src/model.tests, src/checker.tests and the `model_` functions in src/coverage.tests.
+Keep it independent of the code that it checks.

@@ -1,4 +1,5 @@
-// A slow, plain checker for drawn pieces, which follows NOTES.md and calls none of the program.
+// A slow, plain checker for drawn pieces, which follows README.md and NOTES.md, and calls none of
+// the program.
 import ./drawn { DrawnNote, DrawnSinger }
 
 pub fn suits(singer: DrawnSinger, note: DrawnNote) -> Bool {
