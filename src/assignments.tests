@@ -230,14 +230,10 @@ test "a repeated phrase that has an answer is filled" {
   }
 }
 
-test "the suggestions for a drawn piece can be sung, and a gap in a covered note gets a caution" (
-  seed: u64,
-  minimum: SmallMinimum,
-) with scenarios {
-  with_helps = each(false, true)
+fn expect_sound_suggestions(seed: u64, minimum: SmallMinimum, with_helps: Bool) {
   var rng = random.new(seed)
 
-  // Only about one piece in a hundred has such a gap.
+  // Only about one piece in a hundred has a gap in a covered note.
   for _ in 0..5 {
     input = draw_input(edit rng, with_helps)
     files = Files { score: input.score, roster: input.roster }
@@ -251,4 +247,17 @@ test "the suggestions for a drawn piece can be sung, and a gap in a covered note
     input.expect_cautions(stdout, names, voices, minimum)
     input.expect_cautions(files.check("-m {minimum}").stdout, names, voices, minimum)
   }
+}
+
+test "the suggestions for a drawn piece can be sung, and a gap in a covered note gets a caution" (
+  seed: u64,
+  minimum: SmallMinimum,
+) with scenarios {
+  expect_sound_suggestions(seed, minimum, with_helps: each(false, true))
+}
+
+test "a free singer who could help with an open required note stays off an optional one"
+    with scenarios {
+  // In this seed's second piece, that's an alto and a note of the tenors'.
+  expect_sound_suggestions(91, minimum: 2, with_helps: true)
 }

@@ -208,8 +208,9 @@ pub fn Drawn.expect_only_spare_singers(self, names: [List<Text>], minimum: Int) 
 
 // The singers of a note's own section who could take it, and have nothing else while it lasts.
 fn Drawn.free_for(self, note: DrawnNote, names: [List<Text>]) -> List<DrawnSinger> {
-  var free =
-    model.without_help(@singers).filter(each => each.is_available and model.suits(each, note))
+  var free = @singers.filter(
+    each => each.is_available and each.section == note.section and model.suits(each, note)
+  )
   for other, rival in @notes {
     if model.overlap(note, rival) { free.retain(singer => not names[other].has(singer.name)) }
   }

@@ -7,7 +7,7 @@ pub fn suits(singer: DrawnSinger, note: DrawnNote) -> Bool {
     and singer.lowest <= note.height <= singer.highest
 }
 
-pub fn without_help(singers: [DrawnSinger]) -> List<DrawnSinger> {
+fn without_help(singers: [DrawnSinger]) -> List<DrawnSinger> {
   singers.map(singer => DrawnSinger { ..singer, helps: [] })
 }
 
